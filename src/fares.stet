@@ -1,4 +1,5 @@
 // What a journey of a given length costs, for an adult and for a child.
+import json { Json }
 
 pub type Yen = Int where it >= 0, "can't be negative"
 
@@ -9,13 +10,16 @@ pub type Km = Distance where it >= 0, "can't be negative"
 pub data Fare { adult: Yen, child: Yen }
 
 // Covers the journeys that are too long for the band before it, up to and including `up_to_km`.
-pub data Band { up_to_km: Km, yen: Yen }
+pub data Band is Json { up_to_km: Km, yen: Yen }
 
 pub type Rounding = up | down | nearest
 pub type RoundingUnit = Int where it >= 1, "must be at least 1 yen"
 
 // How half of an adult's fare is rounded to a multiple of `to_yen`.
-pub data ChildRounding { round: Rounding, to_yen: RoundingUnit }
+pub data ChildRounding is Json { round: Rounding, to_yen: RoundingUnit }
+
+// Writes at least one decimal place, as railways do, and any others that aren't zero.
+pub fn km_text(km: Distance) -> Text { km.text().trim_suffix("0").trim_suffix("0") }
 
 // Returns the adult fare of the first band that reaches this far, or none if no band does.
 pub fn band_fare(bands: [Band], km: Km) -> Yen? {

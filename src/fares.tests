@@ -29,3 +29,8 @@ test "the largest fares and units don't overflow" {
   expect halves(:up, most, [most]) == [most]
   expect halves(:nearest, 1, [most]) == [most / 2 + 1]
 }
+
+test "a distance is written with as many places as it needs, and at least one" {
+  distances: List<Distance> = [0, 10, 4.1, 4.25, 4.005]
+  expect distances.map(km => km_text(km)) == ["0.0", "10.0", "4.1", "4.25", "4.005"]
+}
