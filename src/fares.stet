@@ -8,6 +8,14 @@ pub type Distance = Decimal(3)
 pub type Km = Distance where it >= 0, "can't be negative"
 
 pub data Fare { adult: Yen, child: Yen }
+pub type Passenger = adult | child
+
+pub fn Fare.paid_by(self, passenger: Passenger) -> Yen {
+  match passenger {
+    :adult => @adult
+    :child => @child
+  }
+}
 
 // Covers the journeys that are too long for the band before it, up to and including `up_to_km`.
 pub data Band is Json { up_to_km: Km, yen: Yen }
