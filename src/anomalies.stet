@@ -9,15 +9,68 @@ pub data Journey { to: Size, km: Km, fare: Fare }
 pub data Anomaly { from: Size, passenger: Passenger, journey: Journey, longer: Journey }
 
 pub fn find_anomalies(line: Line) -> List<Anomaly> {
+  // Nothing is reported falsely.
+  claim every found in result {
+    found.journey.km == line.distance(found.from, found.journey.to)
+      and found.journey.fare == line.fare(found.from, found.journey.to)
+      and found.longer.km == line.distance(found.from, found.longer.to)
+      and found.longer.fare == line.fare(found.from, found.longer.to)
+      and undercuts(found.longer, found.journey, found.passenger)
+  }
+
+  // Nothing is missed.
+  claim every from in 0..line.stations.size {
+    every to in 0..line.stations.size {
+      every further in 0..line.stations.size {
+        every passenger: Passenger {
+          if to != from
+              and further != from
+              and line.distance(from, to) < line.distance(from, further)
+              and line.fare(from, to).paid_by(passenger)
+                > line.fare(from, further).paid_by(passenger) {
+            any found in result {
+              found.from == from and found.journey.to == to and found.passenger == passenger
+            }
+          }
+        }
+      }
+    }
+  }
+
   var found = List<Anomaly>()
   for from in 0..line.stations.size {
     journeys = journeys_from(line, from)
-    for journey in journeys {
-      for passenger in Passenger.all {
-        if cheaper_and_longer(journeys, journey, passenger) is some(longer) {
-          found.push(Anomaly { from, passenger, journey, longer })
-        }
+    found.append(anomalies_among(journeys, from, :adult))
+    found.append(anomalies_among(journeys, from, :child))
+  }
+
+  found
+}
+
+spec fn undercuts(longer: Journey, journey: Journey, passenger: Passenger) -> Bool {
+  longer.km > journey.km and longer.fare.paid_by(passenger) < journey.fare.paid_by(passenger)
+}
+
+fn anomalies_among(journeys: [Journey], from: Size, passenger: Passenger) -> List<Anomaly> {
+  claim every found in result {
+    found.from == from
+      and journeys.has(found.journey)
+      and journeys.has(found.longer)
+      and undercuts(found.longer, found.journey, found.passenger)
+  }
+
+  claim every journey in journeys {
+    if any longer in journeys { undercuts(longer, journey, passenger) } {
+      any found in result {
+        found.from == from and found.journey == journey and found.passenger == passenger
       }
+    }
+  }
+
+  var found = List<Anomaly>()
+  for journey in journeys {
+    if cheaper_and_longer(journeys, journey, passenger) is some(longer) {
+      found.push(Anomaly { from, passenger, journey, longer })
     }
   }
 
@@ -25,18 +78,28 @@ pub fn find_anomalies(line: Line) -> List<Anomaly> {
 }
 
 fn cheaper_and_longer(journeys: [Journey], journey: Journey, passenger: Passenger) -> Journey? {
-  var cheapest: Journey? = none, lowest = journey.fare.paid_by(passenger)
-  for other in journeys {
-    if other.km > journey.km and other.fare.paid_by(passenger) < lowest {
-      cheapest = other
-      lowest = other.fare.paid_by(passenger)
-    }
+  claim match result {
+    some(longer) => journeys.has(longer) and undercuts(longer, journey, passenger)
+    none => every other in journeys { not undercuts(other, journey, passenger) }
   }
 
-  cheapest
+  price = journey.fare.paid_by(passenger)
+  journeys
+    .filter(other => other.km > journey.km and other.fare.paid_by(passenger) < price)
+    .min_by(other => other.fare.paid_by(passenger))
 }
 
 fn journeys_from(line: Line, from: Size) -> List<Journey> {
+  claim every journey in result {
+    journey.km == line.distance(from, journey.to) and journey.fare == line.fare(from, journey.to)
+  }
+
+  claim every to in 0..line.stations.size {
+    if to != from {
+      result.has(Journey { to, km: line.distance(from, to), fare: line.fare(from, to) })
+    }
+  }
+
   var journeys = List<Journey>()
   for to in 0..line.stations.size {
     if to == from { continue }
