@@ -1,0 +1,93 @@
+// What the fare board shows at each stop of a service.
+import csv
+import ./fares { Fare, Passenger }
+import ./line { Line, Service }
+import ./slips { fares_match }
+
+// One entry for each window in use, from number 1. It's dark until its number has been issued.
+pub type Display = List<Fare?>
+
+pub type Board {
+  pub readonly service: Service,
+  pub readonly numbers: List<Int>,       // the slip that's issued at each stop but the last
+  pub readonly displays: List<Display>,  // what's shown to those who leave at each stop
+}
+
+spec fn is_safe(line: Line, service: Service, numbers: [Int]) -> Bool {
+  numbers.size == service.stops.size - 1 and every later in 0..numbers.size {
+    every earlier in 0..later {
+      if numbers[earlier] == numbers[later] { fares_match(line, service, earlier, later) }
+    }
+  }
+}
+
+// Wherever a passenger boarded, the window with their slip's number shows their own fare.
+spec fn shows_own_fares(
+  display: [Fare?],
+  line: Line,
+  service: Service,
+  numbers: [Int],
+  exit: Int,
+) -> Bool {
+  every entry in 0..exit {
+    1 <= numbers[entry] <= display.size
+      and display[numbers[entry] - 1] == line.fare(service.stops[entry], service.stops[exit])
+  }
+}
+
+pub fn Board.new(line: Line, service: Service, numbers: [Int]) -> Board {
+  proved require is_safe(line, service, numbers)
+  claim result.service == service and result.numbers == numbers
+  claim result.displays.size == service.stops.size
+  claim every exit, display in result.displays {
+    shows_own_fares(display, line, service, numbers, exit)
+  }
+
+  var displays = List<Display>()
+  for exit in 0..service.stops.size { displays.push(display_at(line, service, numbers, exit)) }
+  Board { service, numbers, displays }
+}
+
+fn display_at(line: Line, service: Service, numbers: [Int], exit: Size) -> Display {
+  proved require is_safe(line, service, numbers) and exit < service.stops.size
+  claim shows_own_fares(result, line, service, numbers, exit)
+
+  window_count = numbers.max() else panic("a service has at least two stops")
+  var display: Display = List.filled(window_count, none)
+  for entry in 0..exit {
+    display[numbers[entry] - 1] = line.fare(service.stops[entry], service.stops[exit])
+  }
+
+  display
+}
+
+// The display sequence of every service, with an adult's row and a child's for each stop.
+pub fn board_csv(line: Line, boards: [Board]) -> Text {
+  window_count =
+    boards.map(board => board.displays[0].size).max() else panic("a line has at least one service")
+  var out = csv.Writer.for_programs(',')
+  for heading in ["service", "step", "station", "slip", "passenger"] { out.write_cell(heading) }
+  for number in 1..=window_count { out.write_cell("{number}") }
+  out.end_row()
+
+  for board in boards {
+    for stop, display in board.displays {
+      for passenger in Passenger.all {
+        out.write_cell(board.service.name)
+        out.write_cell("{stop + 1}")
+        out.write_cell(line.stations[board.service.stops[stop]].name)
+        out.write_cell(if board.numbers.get(stop) is some(number) { "{number}" } else { "" })
+        out.write_cell(passenger.name)
+        for window in display { out.write_cell(window_text(window, passenger)) }
+        for _ in display.size..window_count { out.write_cell("") }
+        out.end_row()
+      }
+    }
+  }
+
+  out.take_text()
+}
+
+fn window_text(window: Fare?, passenger: Passenger) -> Text {
+  if window is some(fare) { "{fare.paid_by(passenger)}" } else { "" }
+}
