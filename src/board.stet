@@ -61,10 +61,22 @@ fn display_at(line: Line, service: Service, numbers: [Int], exit: Size) -> Displ
   display
 }
 
+// How many of the board's windows this service uses.
+pub fn Board.window_count(self) -> Size { @displays[0].size }
+
+pub fn Board.stops_issuing(self, number: Int) -> List<Size> {
+  var stops = List<Size>()
+  for stop, issued in @numbers {
+    if issued == number { stops.push(stop) }
+  }
+
+  stops
+}
+
 // The display sequence of every service, with an adult's row and a child's for each stop.
 pub fn board_csv(line: Line, boards: [Board]) -> Text {
   window_count =
-    boards.map(board => board.displays[0].size).max() else panic("a line has at least one service")
+    boards.map(board => board.window_count()).max() else panic("a line has at least one service")
   var out = csv.Writer.for_programs(',')
   for heading in ["service", "step", "station", "slip", "passenger"] { out.write_cell(heading) }
   for number in 1..=window_count { out.write_cell("{number}") }

@@ -1,12 +1,81 @@
-// fareboard: works out a railway's fares, slip numbers and fare boards.
+// fareboard check LINE
+// fareboard build LINE FOLDER
+//
+// Only this module and ./output touch files. The others take values and return text.
 import cli
+import io
+import system
+import ./board { board_csv }
+import ./line { Line }
+import ./line_file
+import ./output { Document }
+import ./plan { Plan, make_plan }
+import ./report { report }
 
 // Makes the fare boards, posters and driver's cards for a numbered-ticket railway.
-data Options {}
+data Options { command: Command }
 
-Options is cli.Cli
+type Command =
+  | check(line: cli.File)  // print the slip numbers, and any fares that need attention
+  | build(line: cli.File, folder: cli.File)  // also write the board, posters and cards to FOLDER
+
+Options is cli.Cli { command as "COMMAND" }
+
+table Trouble   | exit_code: u8 {
+  unusable_line | 1
+  read_failed   | 2
+  write_failed  | 3
+}
+
+data Failure { trouble: Trouble, message: Text }
+
+fn read_line(file: cli.File) -> Line {
+  source = io.read(file.path()) catch e { fail Failure { trouble: :read_failed, message: "{e}" } }
+  line_file.parse(source) catch e { fail Failure { trouble: :unusable_line, message: e.message } }
+}
+
+fn print(text: Str) {
+  io.with_stdout(add => add(text)) catch e {
+    fail Failure { trouble: :write_failed, message: "the report is incomplete: {e}" }
+  }
+}
+
+fn save(source: Path, folder: Path, line: Line, plan: Plan) {
+  documents = [
+    Document { name: "board.csv", contents: board_csv(line, plan.boards) },
+    Document { name: "report.txt", contents: report(line, plan) },
+  ]
+  output.save(folder, documents, source) catch e {
+    message = match e {
+      output.ForeignFile(file) => "the folder would be replaced, but it also holds {file.name}"
+      else => "can't write the folder: {e}"
+    }
+
+    fail Failure { trouble: :write_failed, message }
+  }
+}
+
+fn run(file: cli.File, folder: Path?) {
+  line = read_line(file)
+  plan = make_plan(line)
+
+  // Saving comes first, since a reader that closes the pipe ends the program.
+  if folder is some(path) and plan.misfits.is_empty() { save(file.path(), path, line, plan) }
+  print(report(line, plan))
+  if not plan.misfits.is_empty() {
+    names = plan.misfits.map(misfit => misfit.service.name).join(", ")
+    fail Failure { trouble: :unusable_line, message: "the board has too few windows for {names}" }
+  }
+}
 
 fn main() -> u8 {
-  _ = cli.read<Options>("fareboard") catch e { return cli.report(e) }
+  options = cli.read<Options>("fareboard") catch e { return cli.report(e) }
+  match options.command {
+    :check(file) => run(file, none)
+    :build(file, folder) => run(file, folder.path())
+  } catch e {
+    return io.report(e.trouble.exit_code, "fareboard: {system.unquoted_line(e.message)}")
+  }
+
   0
 }

@@ -1,0 +1,112 @@
+// These tests run the real main on a simulated machine.
+import server/scenarios {
+  CommandResult, check_all_or_nothing, check_concurrent, read_file, run_command, write_file,
+}
+
+const example: Str = embed "../examples/yamabuki.json"
+const example_report: Str = embed "../examples/yamabuki-report.txt"
+
+fn with_tool(scene: fn()) {
+  scenarios.run(main, autostart: false, files: [("line.json", example)], scene)
+}
+
+fn example_with(part: Str, replacement: Str) -> Text {
+  expect example.contains(part)
+  example.replace(part, replacement)
+}
+
+test "check prints the example's report" with scenarios {
+  with_tool(() => {
+    expect run_command("check line.json") == CommandResult { stdout: example_report }
+  })
+}
+
+test "a board that's too small is an error, and the rest is still reported" with scenarios {
+  with_tool(() => {
+    write_file("small.json", example_with(`"windows": 6`, `"windows": 3`))
+    result = run_command("check small.json")
+    expect result.exit_code == 1
+    expect result.stderr
+      == "fareboard: the board has too few windows for 普通 下り Local down, 普通 上り Local up\n"
+    expect result.stdout.contains("Too few windows for 普通 下り Local down: it needs 5\n")
+    expect result.stdout.contains("can share a number: 山吹, 桜田, 川原, 杉沢, 滝見\n")
+    expect result.stdout.contains("Too few windows for 普通 上り Local up: it needs 6\n")
+    expect result.stdout.contains("Slip numbers for 快速 下り Rapid down\n")
+    expect result.stdout.contains("Journeys that cost more than a longer one\n")
+  })
+}
+
+test "a mistake in the file exits with 1, and a file that can't be read with 2" with scenarios {
+  with_tool(() => {
+    write_file("typo.json", example_with(`"yen": 250`, `"yen": 250.5`))
+    expect run_command("check typo.json") == CommandResult {
+      exit_code: 1,
+      stderr: "fareboard: line 17: \"bands[1].yen\": must be a whole number\n",
+    }
+
+    expect run_command("check x")
+      == CommandResult { exit_code: 2, stderr: "fareboard: \"x\": no such file or folder\n" }
+    expect run_command("").exit_code == 2
+  })
+}
+
+test "build prints the report, saves it, and replaces an earlier build" with scenarios {
+  with_tool(() => {
+    expect run_command("build line.json out") == CommandResult { stdout: example_report }
+    expect read_file("out/report.txt") == example_report
+    expect (read_file("out/board.csv") else "").contains("Rapid down,2,桜田,2,adult,250,,,,,\r\n")
+    write_file("dearer.json", example_with(`"yen": 250`, `"yen": 260`))
+    expect run_command("build dearer.json out/").exit_code == 0
+    expect (read_file("out/board.csv") else "").contains("Rapid down,2,桜田,2,adult,260,,,,,\r\n")
+  })
+}
+
+test "nothing is written while a service doesn't fit" with scenarios {
+  with_tool(() => {
+    write_file("small.json", example_with(`"windows": 6`, `"windows": 5`))
+    expect run_command("build small.json out").exit_code == 1
+    expect read_file("out/report.txt") is none
+    expect run_command("build line.json out").exit_code == 0
+    expect run_command("build small.json out").exit_code == 1
+    expect read_file("out/report.txt") == example_report
+  })
+}
+
+test "a folder that holds anything else is left alone" with scenarios {
+  with_tool(() => {
+    name = each("posters.pdf", ".hidden", "board.csv/notes")
+    write_file("out/{name}", "mine")
+    expect run_command("build line.json out") == CommandResult {
+      exit_code: 3,
+      stderr: "fareboard: the folder would be replaced, but it also holds {name.cut('/').0}\n",
+    }
+
+    expect read_file("out/{name}") == "mine"
+  })
+}
+
+test "the line's own file is never replaced" with scenarios {
+  with_tool(() => {
+    write_file("out/report.txt", example)
+    expect run_command("build out/report.txt out").exit_code == 3
+    expect read_file("out/report.txt") == example
+    expect run_command("build line.json line.json").exit_code == 3
+    expect read_file("line.json") == example
+  })
+}
+
+test "whatever fails, the folder has all the old fares or all the new" with scenarios {
+  with_tool(() => {
+    write_file("dearer.json", example_with(`"yen": 250`, `"yen": 260`))
+    if each(false, true) { expect run_command("build line.json out").exit_code == 0 }
+    check_all_or_nothing("build dearer.json out")
+  })
+}
+
+test "two builds at once act as if one ran after the other" with scenarios {
+  with_tool(() => {
+    write_file("dearer.json", example_with(`"yen": 250`, `"yen": 260`))
+    if each(false, true) { expect run_command("build line.json out").exit_code == 0 }
+    check_concurrent("build line.json out", "build dearer.json out", busy: ["it's busy"])
+  })
+}

@@ -1,0 +1,23 @@
+// Everything that's worked out from a line before anything is written.
+import ./anomalies { Anomaly, find_anomalies }
+import ./board { Board }
+import ./line { Line, Service }
+import ./slips { assign_slips }
+
+// A service that doesn't fit the board. No two of the stops in `apart` may share a number.
+pub data Misfit { service: Service, apart: List<Size> }
+
+// Each service is in either `boards` or `misfits`, in the company's order.
+pub data Plan { boards: List<Board>, misfits: List<Misfit>, anomalies: List<Anomaly> }
+
+pub fn make_plan(line: Line) -> Plan {
+  var boards = List<Board>(), misfits = List<Misfit>()
+  for service in line.services {
+    match assign_slips(line, service) {
+      :fits(numbers) => boards.push(Board.new(line, service, numbers))
+      :too_few_windows(apart) => misfits.push(Misfit { service, apart })
+    }
+  }
+
+  Plan { boards, misfits, anomalies: find_anomalies(line) }
+}

@@ -1,0 +1,54 @@
+// The report for the company: which slip each station issues, and what needs its attention.
+import ./anomalies { Anomaly, Journey }
+import ./board { Board }
+import ./fares { Passenger, km_text, yen_text }
+import ./line { Line, Service }
+import ./plan { Misfit, Plan }
+
+pub fn report(line: Line, plan: Plan) -> Text {
+  stations = line.stations.size
+  journeys = (stations * (stations - 1)).with_commas()
+  windows = line.windows.with_noun("window", "windows")
+  var sections: List<Text> = ["{line.name}\n{stations} stations, {journeys} journeys, {windows}\n"]
+  for board in plan.boards { sections.push(slip_numbers(line, board)) }
+  for misfit in plan.misfits { sections.push(why_it_does_not_fit(line, misfit)) }
+  sections.push(list_anomalies(line, plan.anomalies))
+  sections.join("\n")
+}
+
+fn stop_names(line: Line, service: Service, stops: [Size]) -> Text {
+  stops.map(stop => line.stations[service.stops[stop]].name).join(", ")
+}
+
+fn slip_numbers(line: Line, board: Board) -> Text {
+  var text = "Slip numbers for {board.service.name}\n"
+  for number in 1..=board.window_count() {
+    names = stop_names(line, board.service, board.stops_issuing(number))
+    text.add(" {"{number}".pad_start(2)}  {names}\n")
+  }
+
+  text
+}
+
+fn why_it_does_not_fit(line: Line, misfit: Misfit) -> Text {
+  need = "Too few windows for {misfit.service.name}: it needs {misfit.apart.size}"
+  "{need}\n  No two of these can share a number: {stop_names(line, misfit.service, misfit.apart)}\n"
+}
+
+fn list_anomalies(line: Line, anomalies: [Anomaly]) -> Text {
+  if anomalies.is_empty() { return "No journey costs more than a longer one.\n" }
+  var text = "Journeys that cost more than a longer one\n"
+  for anomaly in anomalies {
+    origin = line.stations[anomaly.from].name
+    journey = describe(line, anomaly.journey, anomaly.passenger)
+    longer = describe(line, anomaly.longer, anomaly.passenger)
+    text.add("  From {origin}, {anomaly.passenger.name}: {journey}, but {longer}\n")
+  }
+
+  text
+}
+
+fn describe(line: Line, journey: Journey, passenger: Passenger) -> Text {
+  price = yen_text(journey.fare.paid_by(passenger))
+  "{price} to {line.stations[journey.to].name} ({km_text(journey.km)} km)"
+}
