@@ -64,6 +64,11 @@ fn display_at(line: Line, service: Service, numbers: [Int], exit: Size) -> Displ
 // How many of the board's windows this service uses.
 pub fn Board.window_count(self) -> Size { @displays[0].size }
 
+// Returns none if the service skips this station, or ends there.
+pub fn Board.slip_issued_at(self, station: Size) -> Int? {
+  @numbers.get(try @service.stops.find(station))
+}
+
 pub fn Board.stops_issuing(self, number: Int) -> List<Size> {
   var stops = List<Size>()
   for stop, issued in @numbers {

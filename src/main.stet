@@ -10,6 +10,7 @@ import ./line { Line }
 import ./line_file
 import ./output { Document }
 import ./plan { Plan, make_plan }
+import ./posters { posters_html }
 import ./report { report }
 
 // Makes the fare boards, posters and driver's cards for a numbered-ticket railway.
@@ -43,6 +44,7 @@ fn print(text: Str) {
 fn save(source: Path, folder: Path, line: Line, plan: Plan) {
   documents = [
     Document { name: "board.csv", contents: board_csv(line, plan.boards) },
+    Document { name: "posters.html", contents: posters_html(line, plan.boards) },
     Document { name: "report.txt", contents: report(line, plan) },
   ]
   output.save(folder, documents, source) catch e {
