@@ -6,6 +6,7 @@ import cli
 import io
 import system
 import ./board { board_csv }
+import ./cards { cards_html }
 import ./line { Line }
 import ./line_file
 import ./output { Document }
@@ -45,6 +46,7 @@ fn save(source: Path, folder: Path, line: Line, plan: Plan) {
   documents = [
     Document { name: "board.csv", contents: board_csv(line, plan.boards) },
     Document { name: "posters.html", contents: posters_html(line, plan.boards) },
+    Document { name: "driver-cards.html", contents: cards_html(line, plan.boards) },
     Document { name: "report.txt", contents: report(line, plan) },
   ]
   output.save(folder, documents, source) catch e {

@@ -27,4 +27,16 @@
   .poster .here th { border-left-color: #c62828 }
   .poster h2 { margin: 5mm 0 2mm; font-size: 12pt }
   .poster footer p { margin: 1mm 0 }
+
+  .card h1 { font-size: 18pt }
+  .card table { font-size: 9pt }
+  .card th, .card td { padding: .8mm 1mm; border: 1px solid #888 }
+  .card th { overflow-wrap: anywhere }
+  .card th:first-child { width: 28mm }
+  .card thead th + th { width: 15.5mm; text-align: center; vertical-align: top }
+  .card tbody tr:nth-child(even) { background: #eef4f0 }
+  .card td:empty { background: #ddd }
+  .card b { font-size: 11pt }
+  .card .shared { background: #111; color: #fff }
+  .card footer { font-size: 9pt }
 </style>
