@@ -20,6 +20,7 @@ pub fn cards_html(line: Line, boards: [Board]) -> Text {
   document("{line.name} 運転士用運賃表 Driver's cards", sheets)
 }
 
+// A table that runs over a page repeats its heading row, so that row names the service too.
 fn sheet(line: Line, board: Board, first: Size) -> Html {
   end = min(first + columns_per_sheet, board.numbers.size)
   var headings = List<Html>(), rows = List<Html>()
@@ -30,7 +31,7 @@ fn sheet(line: Line, board: Board, first: Size) -> Html {
     <section class="card">
     <header><p>{line.name} ・ 運転士用運賃表 Driver's card {position}</p><h1>{board.service.name}</h1></header>
     <table>
-    <thead><tr><th>整理券 Slip →<br>降車 Leaving at ↓</th>{headings}</tr></thead>
+    <thead><tr><th>{board.service.name}<br>整理券 Slip →<br>降車 Leaving at ↓</th>{headings}</tr></thead>
     <tbody>
     {rows}</tbody>
     </table>

@@ -5,18 +5,23 @@ import ./fares { km_text, yen_text }
 import ./line { Line }
 import ./printing { document, station_label }
 
+// More stations than this only fit on an A4 page in smaller type.
+const most_stations_in_large_type = 16
+
 pub fn posters_html(line: Line, boards: [Board]) -> Text {
   posters = List.filled_by(line.stations.size, from => poster(line, boards, from))
   document("{line.name} 運賃表 Fares", posters)
 }
 
+// A table that runs over a page repeats its heading row, so that row names the station too.
 fn poster(line: Line, boards: [Board], from: Size) -> Html {
   rows = List.filled_by(line.stations.size, to => fare_row(line, from, to))
+  class = if line.stations.size > most_stations_in_large_type { "poster long" } else { "poster" }
   """
-    <section class="poster">
+    <section class="{class}">
     <header><p>{line.name} ・ 運賃表 Fares from</p><h1>{station_label(line.stations[from])}</h1></header>
     <table>
-    <thead><tr><th>行先 To</th><th>km</th><th>大人 Adult</th><th>小児 Child</th></tr></thead>
+    <thead><tr><th>{line.stations[from].name} → 行先 To</th><th>km</th><th>大人 Adult</th><th>小児 Child</th></tr></thead>
     <tbody>
     {rows}</tbody>
     </table>

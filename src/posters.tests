@@ -1,7 +1,7 @@
 import ./line { Service }
 import ./plan { make_plan }
 import ./read_back { Page, read_pages }
-import ./sample_lines { line_with }
+import ./sample_lines { evenly_spaced, line_with }
 
 fn posters_of(line: Line) -> List<Page> { read_pages(posters_html(line, make_plan(line).boards)) }
 
@@ -11,7 +11,7 @@ test "a poster has the fare to every other station, in the line's order" {
   expect posters_of(line)[1] == Page {
     heading: "B|Bee",
     rows: [
-      ["行先 To", "km", "大人 Adult", "小児 Child"],
+      ["B → 行先 To", "km", "大人 Adult", "小児 Child"],
       ["A", "1.0", "¥180", "¥90"],
       ["B|Bee", "当駅 You are here"],
       ["C", "49.5", "¥1,230", "¥620"],
@@ -24,6 +24,12 @@ test "a poster lists a slip only for the services that can be boarded there" {
   var line = line_with(km: [0, 1, 2], bands: [(2, 180)])
   line.services.push(Service { name: "Rapid", stops: [2, 0] })
   expect posters_of(line).map(page => page.notes) == [["1|Local"], ["2|Local"], ["1|Rapid"]]
+}
+
+test "a long line is set in smaller type" {
+  stations = each(16, 17)
+  line = line_with(km: evenly_spaced(stations), bands: [(99, 180)])
+  expect posters_html(line, make_plan(line).boards).contains("poster long") == (stations == 17)
 }
 
 test "a name is printed as it's written, even if it looks like markup" {

@@ -21,12 +21,16 @@
   .poster thead { font-size: 12pt }
   .poster thead th + th { text-align: right }
   .poster tbody th { border-left: 3mm solid #17533b }
+  .poster tbody small { display: inline; margin-left: 3mm }
   .poster .km { color: #555; font-size: 11pt }
   .poster .adult { font-weight: bold }
   .poster .here { background: #ffe9a8; font-weight: bold }
   .poster .here th { border-left-color: #c62828 }
   .poster h2 { margin: 5mm 0 2mm; font-size: 12pt }
   .poster footer p { margin: 1mm 0 }
+  .poster.long table, .poster.long .km { font-size: 10.5pt }
+  .poster.long th, .poster.long td { padding: .2mm 4mm }
+  .poster.long tbody small { font-size: 85% }
 
   .card h1 { font-size: 18pt }
   .card table { font-size: 9pt }
@@ -36,6 +40,7 @@
   .card thead th + th { width: 15.5mm; text-align: center; vertical-align: top }
   .card tbody tr:nth-child(even) { background: #eef4f0 }
   .card td:empty { background: #ddd }
+  .card small { font-size: 80% }
   .card b { font-size: 11pt }
   .card .shared { background: #111; color: #fff }
   .card footer { font-size: 9pt }

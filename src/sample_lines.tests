@@ -1,5 +1,5 @@
 // Small lines for the other tests to use.
-import ./fares { Band, ChildRounding, Km, Yen }
+import ./fares { Band, ChildRounding, Distance, Km, Yen }
 import ./line { Line, Service, Station, WindowCount }
 
 // The stations are called A, B, C and so on. One service stops at them all, and a child's fare is
@@ -14,4 +14,9 @@ pub fn line_with(km: [Km], bands: [(Km, Yen)], windows: WindowCount = 10) -> Lin
     windows,
     services: [Service { name: "Local", stops: List.filled_by(km.size, at => at) }],
   }
+}
+
+// The positions of stations that are 1 km apart.
+pub fn evenly_spaced(count: Size) -> List<Km> {
+  List.filled_by(count, at => Km(Distance.units(at * 1000)))
 }
