@@ -18,5 +18,29 @@ expect_text() {
   grep -qF -- "$2" "$1" || { echo "expected '$2' in $1, but got: $(cat "$1")"; exit 1; }
 }
 
+examples=$(dirname "$0")/../examples
+cp "$examples/yamabuki.json" line.json
+
+expect_exit 0 "$PROGRAM" check line.json
+diff "$examples/yamabuki-report.txt" out
+
+# An empty folder can be used, and a second build replaces the first.
+mkdir fares
+expect_exit 0 "$PROGRAM" build line.json fares
+expect_exit 0 "$PROGRAM" build line.json fares/
+diff "$examples/yamabuki-report.txt" fares/report.txt
+[ "$(ls -A fares | tr '\n' ' ')" = "board.csv driver-cards.html posters.html report.txt " ]
+
+sed 's/"windows": 6/"windows": 5/' line.json > small.json
+expect_exit 1 "$PROGRAM" build small.json fares
+expect_text err 'too few windows'
+diff "$examples/yamabuki-report.txt" fares/report.txt
+
+expect_exit 3 "$PROGRAM" build line.json .
+expect_text err 'it also holds'
+
+expect_exit 2 "$PROGRAM" check missing
+expect_text err 'no such file or folder'
+
 expect_exit 0 "$PROGRAM" --help
 expect_text out usage

@@ -1,0 +1,27 @@
+#!/bin/sh
+# Builds a line that's far longer than any real one: 300 stations, with a service each way. The fare
+# is flat but for one cheap journey from end to end, so nearly every stop has to share a number.
+set -eu
+
+awk -v n=300 'BEGIN {
+  for (i = 1; i <= n; i++) {
+    comma = i > 1 ? "," : ""
+    stations = stations comma "{\"name\": \"S" i "\", \"km\": " i "}"
+    down = down comma "\"S" i "\""
+    up = up comma "\"S" (n + 1 - i) "\""
+  }
+  print "{\"name\": \"Long\", \"windows\": 20, \"stations\": [" stations "],"
+  print "\"bands\": [{\"up_to_km\": " n ", \"yen\": 200}],"
+  print "\"special_fares\": [{\"between\": [\"S1\", \"S" n "\"], \"yen\": 100}],"
+  print "\"child_rounding\": {\"round\": \"up\", \"to_yen\": 10},"
+  print "\"services\": [{\"name\": \"Down\", \"stops\": [" down "]},"
+  print "{\"name\": \"Up\", \"stops\": [" up "]}]}"
+}' > line.json
+
+"$PROGRAM" build line.json fares > report
+grep -qF '300 stations, 89,700 journeys, 20 windows' report
+# From each end, the 298 shorter journeys cost more, for an adult and for a child.
+[ "$(grep -c '^  From ' report)" -eq 1192 ]
+[ "$(grep -c '<section' fares/posters.html)" -eq 300 ]
+[ "$(wc -l < fares/board.csv)" -eq 1201 ]
+grep -q '^Up,300,S1,,adult,100\(,200\)\{19\}.$' fares/board.csv
