@@ -22,7 +22,7 @@ spec fn is_safe(line: Line, service: Service, numbers: [Int]) -> Bool {
 }
 
 // Wherever a passenger boarded, the window with their slip's number shows their own fare.
-spec fn shows_own_fares(
+pub spec fn shows_own_fares(
   display: [Fare?],
   line: Line,
   service: Service,
