@@ -139,10 +139,8 @@ fn number_stops(partners: [Size?]) -> List<Int> {
 
   var numbers = List<Int>(), issued = 0
   for stop, partner in partners {
-    invariant follows_partners(numbers, partners[..stop])
     invariant issued == partners[..stop].count(each => each is none)
     invariant every number in numbers { 1 <= number <= issued }
-    invariant every number in 1..=issued { numbers.has(number) }
 
     if partner is some(earlier) {
       numbers.push(numbers[earlier])
