@@ -21,3 +21,23 @@
 5. Any journey that costs more than a longer one from the same station is reported.
 6. A child never pays more than an adult.
 7. Old and new fares are never mixed in the output folder.
+
+## Other rules
+- Each service numbers its own stops from 1, so a station's number can differ between services. The
+  last stop issues no slip.
+- When there's a choice of who shares, the stops that are fewest stops apart do, and of those the
+  ones latest on the route.
+- Under `nearest`, a tie rounds up. Where rounding up would pass the adult's fare, a child pays the
+  adult's fare.
+- A special fare applies even if it's dearer than the band's, and only to that pair of stations. One
+  whose child fare is above its adult fare is refused.
+- Distances aren't rounded before their band is found. Two stations can't be at the same km.
+- Every pair of stations is priced, put on the posters and checked against longer journeys, even if
+  no one service joins them.
+- Adult and child fares are checked against longer journeys separately. Each is reported once,
+  beside the cheapest longer journey. A journey of equal length isn't longer.
+- Names match whatever their case, their width (ｶﾞ and ガ) or the spaces around them. No two
+  stations, and no two services, may have the same name.
+- An unknown or repeated field in the file is refused. Only the first mistake is reported.
+- A line needs at least two stations and one service.
+- A driver's card has ten boarding stops to a sheet.
