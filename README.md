@@ -9,7 +9,7 @@ leave.
 Build it with `stet release -o out/fareboard`. Then:
 
     out/fareboard check examples/yamabuki.json
-    out/fareboard build examples/yamabuki.json out/fares
+    out/fareboard build examples/yamabuki.json fares
 
 `check` prints a [report](examples/yamabuki-report.txt) of each service's slip numbers, and of every
 journey that costs more than a longer one from the same station. `build` also writes this folder:
