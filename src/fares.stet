@@ -11,6 +11,8 @@ pub data Fare { adult: Yen, child: Yen }
 pub type Passenger = adult | child
 
 pub fn Fare.paid_by(self, passenger: Passenger) -> Yen {
+  claim result == if passenger is :child { @child } else { @adult }
+
   match passenger {
     :adult => @adult
     :child => @child
