@@ -1,3 +1,4 @@
+import ./line { SpecialFare }
 import ./plan { make_plan }
 import ./read_back { Page, read_pages }
 import ./sample_lines { evenly_spaced, line_with }
@@ -24,4 +25,25 @@ test "a long service goes on to further sheets" {
   expect sheet_sizes(11) == [(10, 10)]
   expect sheet_sizes(12) == [(11, 10), (1, 1)]
   expect sheet_sizes(25) == [(24, 10), (14, 10), (4, 4)]
+}
+
+test "each further sheet has its own stops' slips and fares" {
+  // Every journey has a different fare, which spells out its two stations' positions.
+  var line = line_with(km: evenly_spaced(23), bands: [(99, 180)], windows: 22)
+  for to in 0..23 {
+    for from in 0..to {
+      line.special_fares[(from, to)] = SpecialFare {
+        adult: 1000 * to + from,
+        child: 25 * to + from,
+      }
+    }
+  }
+
+  [_, second, third] = read_pages(printed(line)) else panic("22 boarding stops take three sheets")
+  expect second.rows[0][1..].join(" ") == "11|K 12|L 13|M 14|N 15|O 16|P 17|Q 18|R 19|S 20|T"
+  expect second.rows[2] == ["M", "12,010|310", "12,011|311", "", "", "", "", "", "", "", ""]
+  expect second.rows[12][0] == "W" and second.rows[12][10] == "22,019|569"
+  expect third.rows[0][1..] == ["21|U", "22|V"]
+  expect third.rows[1..] == [["V", "21,020|545", ""], ["W", "22,020|570", "22,021|571"]]
+  expect ["1/3", "2/3", "3/3"].all(position => printed(line).count("card {position}<") == 1)
 }

@@ -3,30 +3,23 @@
 import csv
 import server/scenarios { read_file, run_command }
 import ./main
-import ./read_back { read_pages }
+import ./read_back { Page, read_pages }
 
 // There are few choices, so that fares often match and distances often tie or end on a band's edge.
 type Few = Int where 0 <= it <= 3
 type Place = Int where 0 <= it <= 7
+type FarPlace = Int where 0 <= it <= 23
 type Way = up | down | nearest
 const prices = [0, 175, 180, 250]
+const band_ends_in_km = [2, 5, 9, 14, 20, 27, 35, 48]
 const units = [1, 5, 10, 200]
 
 data Stop { half_km_from_last: Few, is_skipped: Bool }
-data Special { one: Place, other: Place, price: Few, child_quarters: Few? }
+data Special { one: FarPlace, other: FarPlace, price: Few, child_quarters: Few? }
+data Tariff { band_prices: [Few; 8], way: Way, unit: Few }
+data World { stops: List<Stop>, specials: List<Special>, tariff: Tariff, windows: Int }
 
-data World {
-  stops: [Stop; 8],
-  missing_stations: Place,
-  band_prices: [Few; 3],
-  specials: [Special?; 3],
-  way: Way,
-  unit: Few,
-  extra_windows: Place,
-}
-
-fn World.size(self) -> Int { max(2, 8 - @missing_stations) }
-fn World.windows(self) -> Int { 1 + @extra_windows }
+fn World.size(self) -> Int { @stops.size }
 
 fn World.tenths(self, at: Int) -> Int {
   @stops[..at + 1].sum(stop => 5 + 5 * stop.half_km_from_last)
@@ -43,8 +36,7 @@ fn Special.child(self) -> Int? { prices[@price] * (try @child_quarters) / 4 }
 // The special fares that a file may hold: the first for each pair of stations on the line.
 fn World.valid_specials(self) -> List<Special> {
   var valid = List<Special>()
-  for drawn in @specials {
-    special = drawn else continue
+  for special in @specials {
     if special.one == special.other or max(special.one, special.other) >= @size() { continue }
     if not valid.any(each => each.joins(special.one, special.other)) { valid.push(special) }
   }
@@ -64,8 +56,8 @@ fn World.file(self) -> Text {
     "\{\"name\": \"S{at}\", \"km\": {@tenths(at) / 10}.{@tenths(at) % 10}}"
   })
 
-  bands = List.filled_by(3, at => {
-    "\{\"up_to_km\": {[2, 5, 20][at]}, \"yen\": {prices[@band_prices[at]]}}"
+  bands = List.filled_by(band_ends_in_km.size, at => {
+    "\{\"up_to_km\": {band_ends_in_km[at]}, \"yen\": {prices[@tariff.band_prices[at]]}}"
   })
 
   specials = @valid_specials().map(special => {
@@ -79,18 +71,18 @@ fn World.file(self) -> Text {
   })
 
   """
-    \{"name": "Model", "windows": {@windows()}, "stations": [{stations.join(",")}],
+    \{"name": "Model", "windows": {@windows}, "stations": [{stations.join(",")}],
     "bands": [{bands.join(",")}], "special_fares": [{specials.join(",")}],
-    "child_rounding": \{"round": "{@way.name}", "to_yen": {units[@unit]}},
+    "child_rounding": \{"round": "{@tariff.way.name}", "to_yen": {units[@tariff.unit]}},
     "services": [{services.join(",")}]}
     """
 }
 
 fn World.half(self, adult: Int) -> Int {
   var below = 0
-  while 2 * (below + units[@unit]) <= adult { below += units[@unit] }
-  above = if 2 * below == adult { below } else { below + units[@unit] }
-  min(adult, match @way {
+  while 2 * (below + units[@tariff.unit]) <= adult { below += units[@tariff.unit] }
+  above = if 2 * below == adult { below } else { below + units[@tariff.unit] }
+  min(adult, match @tariff.way {
     :up => above
     :down => below
     :nearest => if 2 * above - adult <= adult - 2 * below { above } else { below }
@@ -103,8 +95,8 @@ fn World.fares(self, from: Int, to: Int) -> [Int; 2] {
     return [prices[special.price], special.child() else @half(prices[special.price])]
   }
 
-  band = if @length(from, to) <= 20 { 0 } else if @length(from, to) <= 50 { 1 } else { 2 }
-  adult = prices[@band_prices[band]]
+  length = @length(from, to)
+  adult = prices[@tariff.band_prices[band_ends_in_km.count(end => 10 * end < length)]]
   [adult, @half(adult)]
 }
 
@@ -115,7 +107,7 @@ fn World.may_share(self, stops: [Int], a: Int, b: Int) -> Bool {
 // Tries every way to number the stops that come after those in `numbers`.
 fn World.can_number(self, stops: [Int], numbers: [Int]) -> Bool {
   if numbers.size == stops.size - 1 { return true }
-  for number in 1..=min(@windows(), (numbers.max() else 0) + 1) {
+  for number in 1..=min(@windows, (numbers.max() else 0) + 1) {
     var is_allowed = true
     for at, taken in numbers {
       if taken == number and not @may_share(stops, at, numbers.size) { is_allowed = false }
@@ -149,6 +141,23 @@ fn World.expect_anomalies(self, report: Str) {
 
 fn saved(name: Str) -> Text { read_file("out/{name}") else panic("{name} wasn't saved") }
 
+// Looks up a journey as a driver would: by the two stations' names, on whichever sheet has them.
+// Returns the slip number and the fares from each place where it's printed.
+fn find_on_card(sheets: [Page], from: Int, to: Int) -> List<(Text, Text)> {
+  var found = List<(Text, Text)>()
+  for sheet in sheets {
+    for column, heading in sheet.rows[0] {
+      (slip, station) = heading.cut('|')
+      if station != "S{from}" { continue }
+      for row in sheet.rows {
+        if row[0] == "S{to}" { found.push((slip, row[column])) }
+      }
+    }
+  }
+
+  found
+}
+
 // Follows every journey on every service: takes a slip, and looks it up on leaving.
 fn World.expect_outputs(self) {
   posters = read_pages(saved("posters.html"))
@@ -164,33 +173,105 @@ fn World.expect_outputs(self) {
     }
   }
 
-  for index, (name, stops) in @services() {
-    card = cards[index]
+  expect cards.map(sheet => sheet.heading)
+    == @services().flat_map(((name, stops)) => List.filled((stops.size - 1).ceil_div(10), name))
+
+  for (name, stops) in @services() {
+    sheets = cards.filter(sheet => sheet.heading == name)
     rows = sequence.filter(row => row[0] == name)
-    expect card.heading == name and rows.size == 2 * stops.size
+    expect rows.size == 2 * stops.size
     slips = List.filled_by(stops.size - 1, at => rows[2 * at][3].to_int() else panic("no slip"))
-    expect Set.of(slips).size == min(@windows(), slips.size)
+    expect Set.of(slips).size == min(@windows, slips.size)
     for entry, slip in slips {
-      expect 1 <= slip <= @windows()
+      expect 1 <= slip <= @windows
       expect posters[stops[entry]].notes.has("{slip}|{name}")
-      expect card.rows[0][1 + entry] == "{slip}|S{stops[entry]}"
       for exit in entry + 1..stops.size {
         [adult, child] = @fares(stops[entry], stops[exit])
-        expect rows[2 * exit][2] == "S{stops[exit]}" and card.rows[exit][0] == "S{stops[exit]}"
+        expect rows[2 * exit][2] == "S{stops[exit]}"
         expect rows[2 * exit][4 + slip] == "{adult}" and rows[2 * exit + 1][4 + slip] == "{child}"
-        expect card.rows[exit][1 + entry] == "{adult}|{child}"
+        expect find_on_card(sheets, stops[entry], stops[exit]) == [("{slip}", "{adult}|{child}")]
       }
+    }
+
+    // The card has no other fares, and its stops are in the order of the route.
+    cells = sheets.flat_map(sheet => sheet.rows[1..].flat_map(row => copy row[1..]))
+    expect cells.count(cell => not cell.is_empty()) == stops.size * (stops.size - 1) / 2
+    expect sheets.flat_map(sheet => copy sheet.rows[0][1..])
+      == List.filled_by(slips.size, entry => "{slips[entry]}|S{stops[entry]}")
+    for at, sheet in sheets {
+      expect sheet.rows[1..].map(row => row[0]) == stops[10 * at + 1..].map(to => "S{to}")
     }
   }
 }
 
-test "the board, the posters, the cards and the report agree with the model" (world: World)
-    with scenarios {
+// A refusal names more stops than there are windows, and no two of them may share.
+fn World.expect_refusals(self, report: Str) {
+  lines = report.lines()
+  expect report.contains("Too few windows")
+  for (name, stops) in @services() {
+    at = lines.find_where(line => line.starts_with("Too few windows for {name}:")) else continue
+    names = lines[at + 1].trim_prefix("  No two of these can share a number: ").split_text(", ")
+    apart = names.map(station => stops.find_where(to => station == "S{to}") else panic("no stop"))
+    expect apart.size > @windows and lines[at].ends_with("it needs {apart.size}")
+    for later, b in apart {
+      expect b < stops.size - 1 and apart[..later].all(a => not @may_share(stops, a, b))
+    }
+  }
+}
+
+// Builds the line, and returns whether it fitted the board.
+fn World.build(self) -> Bool {
+  result = run_command("build line.json out")
+  @expect_anomalies(result.stdout)
+  if result.exit_code == 0 {
+    @expect_outputs()
+    return true
+  }
+
+  expect result.exit_code == 1 and read_file("out/board.csv") is none
+  @expect_refusals(result.stdout)
+  false
+}
+
+test "the board, the posters, the cards and the report agree with the model" (
+  stops: [Stop; 8],
+  missing_stations: Place,
+  specials: [Special?; 3],
+  tariff: Tariff,
+  extra_windows: Place,
+) with scenarios {
+  world = World {
+    stops: copy stops[..max(2, 8 - missing_stations)],
+    specials: specials
+      .filter_map(drawn => drawn)
+      .map(drawn => Special { ..drawn, one: drawn.one % 8, other: drawn.other % 8 }),
+    tariff,
+    windows: 1 + extra_windows,
+  }
+
   scenarios.run(main.main, autostart: false, files: [("line.json", world.file())], () => {
-    result = run_command("build line.json out")
-    world.expect_anomalies(result.stdout)
-    fits = world.services().all(((_, stops)) => world.can_number(stops, []))
-    expect result.exit_code == if fits { 0 } else { 1 }
-    if fits { world.expect_outputs() } else { expect read_file("out/board.csv") is none }
+    expect world.build() == world.services().all(((_, route)) => world.can_number(route, []))
+  })
+}
+
+// There are too many numberings to try here. But the files show that a line fits, and the stops
+// that a refusal names show that it can't.
+test "so do those of a line whose cards have two or three sheets" (
+  stops: [Stop; 24],
+  missing_stations: [Few; 4],
+  specials: [Special; 6],
+  tariff: Tariff,
+  missing_windows: FarPlace,
+) with scenarios {
+  set_time_limit(120s)
+  world = World {
+    stops: copy stops[..24 - missing_stations.sum()],
+    specials: copy specials[..],
+    tariff,
+    windows: 24 - missing_windows,
+  }
+
+  scenarios.run(main.main, autostart: false, files: [("line.json", world.file())], () => {
+    _ = world.build()
   })
 }
