@@ -11,40 +11,54 @@ pub data Anomaly { from: Size, passenger: Passenger, journey: Journey, longer: J
 pub fn find_anomalies(line: Line) -> List<Anomaly> {
   // Nothing is reported falsely.
   claim every found in result {
-    found.journey.km == line.distance(found.from, found.journey.to)
-      and found.journey.fare == line.fare(found.from, found.journey.to)
-      and found.longer.km == line.distance(found.from, found.longer.to)
-      and found.longer.fare == line.fare(found.from, found.longer.to)
+    is_journey(line, found.from, found.journey)
+      and is_journey(line, found.from, found.longer)
       and undercuts(found.longer, found.journey, found.passenger)
   }
 
   // Nothing is missed.
-  claim every from in 0..line.stations.size {
-    every to in 0..line.stations.size {
-      every further in 0..line.stations.size {
-        every passenger: Passenger {
-          if to != from
-              and further != from
-              and line.distance(from, to) < line.distance(from, further)
-              and line.fare(from, to).paid_by(passenger)
-                > line.fare(from, further).paid_by(passenger) {
-            any found in result {
-              found.from == from and found.journey.to == to and found.passenger == passenger
-            }
-          }
-        }
-      }
-    }
-  }
+  claim every from in 0..line.stations.size { misses_nothing(result, line, from) }
 
   var found = List<Anomaly>()
   for from in 0..line.stations.size {
+    invariant every done in 0..from { misses_nothing(found, line, done) }
+
     journeys = journeys_from(line, from)
     found.append(anomalies_among(journeys, from, :adult))
     found.append(anomalies_among(journeys, from, :child))
   }
 
   found
+}
+
+// Each journey from this station that costs more than a longer one is among the anomalies.
+spec fn misses_nothing(anomalies: [Anomaly], line: Line, from: Int) -> Bool {
+  require 0 <= from < line.stations.size
+
+  every to in 0..line.stations.size {
+    every further in 0..line.stations.size {
+      every passenger: Passenger {
+        if to != from
+            and further != from
+            and line.distance(from, to) < line.distance(from, further)
+            and line.fare(from, to).paid_by(passenger)
+              > line.fare(from, further).paid_by(passenger) {
+          any found in anomalies {
+            found.from == from and found.journey.to == to and found.passenger == passenger
+          }
+        }
+      }
+    }
+  }
+}
+
+// It goes from one of the line's stations to another, and has that journey's length and fare.
+spec fn is_journey(line: Line, from: Size, journey: Journey) -> Bool {
+  from < line.stations.size
+    and journey.to < line.stations.size
+    and journey.to != from
+    and journey.km == line.distance(from, journey.to)
+    and journey.fare == line.fare(from, journey.to)
 }
 
 spec fn undercuts(longer: Journey, journey: Journey, passenger: Passenger) -> Bool {
@@ -90,10 +104,8 @@ fn cheaper_and_longer(journeys: [Journey], journey: Journey, passenger: Passenge
 }
 
 fn journeys_from(line: Line, from: Size) -> List<Journey> {
-  claim every journey in result {
-    journey.km == line.distance(from, journey.to) and journey.fare == line.fare(from, journey.to)
-  }
-
+  require from < line.stations.size
+  claim every journey in result { is_journey(line, from, journey) }
   claim every to in 0..line.stations.size {
     if to != from {
       result.has(Journey { to, km: line.distance(from, to), fare: line.fare(from, to) })

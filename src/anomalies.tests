@@ -1,5 +1,5 @@
-import ./line { SpecialFare }
-import ./sample_lines { line_with }
+import ./line { SpecialFare, Station }
+import ./sample_lines { line_with, with_station }
 
 // Each anomaly as its origin, its destination, the longer journey's destination and who pays more.
 fn found_on(line: Line) -> List<(Int, Int, Int, Passenger)> {
@@ -29,8 +29,7 @@ test "a journey the other way counts if it's longer, and not if it's as long" {
   var line = line_with(km: [0, 2, 4], bands: [(9, 200)])
   line.special_fares[(1, 2)] = SpecialFare { adult: 190, child: 100 }
   expect found_on(line) == []
-  line.stations[2].km = 4.1
-  expect found_on(line) == [(1, 0, 2, :adult)]
+  expect found_on(with_station(line, 2, Station { name: "C", km: 4.1 })) == [(1, 0, 2, :adult)]
 }
 
 test "bands that get cheaper are reported against the cheapest longer journey" {

@@ -1,7 +1,7 @@
 // What the fare board shows at each stop of a service.
 import csv
 import ./fares { Fare, Passenger }
-import ./line { Line, Service }
+import ./line { Line, Service, has_real_stops }
 import ./slips { fares_match }
 
 // One entry for each window in use, from number 1. It's dark until its number has been issued.
@@ -14,11 +14,13 @@ pub type Board {
 }
 
 spec fn is_safe(line: Line, service: Service, numbers: [Int]) -> Bool {
-  numbers.size == service.stops.size - 1 and every later in 0..numbers.size {
-    every earlier in 0..later {
-      if numbers[earlier] == numbers[later] { fares_match(line, service, earlier, later) }
+  has_real_stops(service, line.stations.size)
+    and numbers.size == service.stops.size - 1
+    and every later in 0..numbers.size {
+      every earlier in 0..later {
+        if numbers[earlier] == numbers[later] { fares_match(line, service, earlier, later) }
+      }
     }
-  }
 }
 
 // Wherever a passenger boarded, the window with their slip's number shows their own fare.

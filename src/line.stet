@@ -11,14 +11,66 @@ pub data Service { name: Text, stops: List<Size> }
 
 pub type WindowCount = Int where it >= 1, "must be at least 1"
 
-pub data Line {
-  name: Text,
-  stations: List<Station>,
-  bands: List<Band>,
-  special_fares: Map<(Size, Size), SpecialFare>,  // keyed by `station_pair`
+pub type Line {
+  pub name: Text,
+  pub readonly stations: List<Station>,
+  pub readonly bands: List<Band>,
+  pub special_fares: Map<(Size, Size), SpecialFare>,  // keyed by `station_pair`
+  pub child_rounding: ChildRounding,
+  pub windows: WindowCount,
+  pub readonly services: List<Service>,
+}
+  claim is_in_order(@stations) and covers(@bands, @stations)
+  claim @services.size >= 1 and every service in @services { can_run(service, @stations.size) }
+
+// There are two or more stations, and each is further along the line than those before it.
+pub spec fn is_in_order(stations: [Station]) -> Bool {
+  stations.size >= 2 and every later in 0..stations.size {
+    every earlier in 0..later { stations[earlier].km < stations[later].km }
+  }
+}
+
+// Each band reaches further than the one before, and the last reaches from end to end of the line.
+pub spec fn covers(bands: [Band], stations: [Station]) -> Bool {
+  bands.size >= 1
+    and stations.size >= 1
+    and stations[stations.size - 1].km - stations[0].km <= bands[bands.size - 1].up_to_km
+    and every at in 1..bands.size { bands[at - 1].up_to_km < bands[at].up_to_km }
+}
+
+// The service stops at two or more of the line's stations.
+pub spec fn has_real_stops(service: Service, station_count: Int) -> Bool {
+  service.stops.size >= 2 and every stop in service.stops { stop < station_count }
+}
+
+// It never turns back, or stops at a station twice.
+pub spec fn runs_one_way(stops: [Size]) -> Bool {
+  (every later in 0..stops.size {
+    every earlier in 0..later { stops[earlier] < stops[later] }
+  })
+    or (every later in 0..stops.size {
+      every earlier in 0..later { stops[earlier] > stops[later] }
+    })
+}
+
+pub spec fn can_run(service: Service, station_count: Int) -> Bool {
+  has_real_stops(service, station_count) and runs_one_way(service.stops)
+}
+
+pub fn Line.new(
+  take name: Text,
+  take stations: List<Station>,
+  take bands: List<Band>,
+  take special_fares: Map<(Size, Size), SpecialFare>,
   child_rounding: ChildRounding,
   windows: WindowCount,
-  services: List<Service>,
+  take services: List<Service>,
+) -> Line {
+  proved require is_in_order(stations) and covers(bands, stations)
+  proved require services.size >= 1
+  proved require every service in services { can_run(service, stations.size) }
+
+  Line { name, stations, bands, special_fares, child_rounding, windows, services }
 }
 
 // A special fare applies in both directions, so its key has the lower position first.
@@ -27,6 +79,8 @@ pub fn station_pair(a: Size, b: Size) -> (Size, Size) {
 }
 
 pub fn Line.distance(self, from: Size, to: Size) -> Km {
+  require from < @stations.size, to < @stations.size
+  claim never panics
   claim result
     == max(@stations[from].km, @stations[to].km) - min(@stations[from].km, @stations[to].km)
 
@@ -34,6 +88,10 @@ pub fn Line.distance(self, from: Size, to: Size) -> Km {
 }
 
 pub fn Line.fare(self, from: Size, to: Size) -> Fare {
+  require from < @stations.size, to < @stations.size
+
+  // Every journey has a fare.
+  claim never panics
   claim match @special_fares.get((min(from, to), max(from, to))) {
     some(special) => result.adult == special.adult
       and result.child == (special.child else @child_rounding.child_fare(special.adult))

@@ -3,7 +3,9 @@ import json { Json }
 import scan
 import unicode
 import ./fares { Band, ChildRounding, Km, Yen, km_text }
-import ./line { Line, Service, SpecialFare, Station, WindowCount, station_pair }
+import ./line {
+  Line, Service, SpecialFare, Station, WindowCount, can_run, covers, is_in_order, station_pair,
+}
 
 pub data Mistake { message: Text }
 
@@ -38,17 +40,18 @@ fn mistake(take message: Text) -> Mistake { Mistake { message } }
 pub fn parse(source: [u8]) -> Line {
   text = source.utf8() else fail mistake("the file must be saved as UTF-8")
   file = json.decode_strict<LineFile>(text) catch e { fail mistake(with_line_number(e, text)) }
-  positions = index_stations(file.stations)
-  check_bands(file.bands, file.stations)
-  Line {
+  stations = file.stations.map(at => Station { name: at.name, romaji: at.romaji, km: at.km })
+  positions = index_stations(stations)
+  check_bands(file.bands, stations)
+  Line(
     name: file.name,
-    stations: file.stations.map(at => Station { name: at.name, romaji: at.romaji, km: at.km }),
+    stations: stations,
     bands: file.bands,
     special_fares: read_special_fares(file.special_fares, positions),
     child_rounding: file.child_rounding,
     windows: file.windows,
     services: read_services(file.services, positions),
-  }
+  )
 }
 
 // Syntax errors and unknown names already give their line, and the other errors don't.
@@ -59,7 +62,12 @@ fn with_line_number(problem: json.Error, text: Str) -> Text {
   if message.contains(place) { message } else { "{place}: {message}" }
 }
 
-fn index_stations(stations: [StationEntry]) -> Positions {
+fn index_stations(stations: [Station]) -> Positions {
+  claim if succeeds { is_in_order(stations) }
+  claim if succeeds {
+    result.size == stations.size and every _, at in result { at < stations.size }
+  }
+
   if stations.size < 2 { fail mistake("a line needs at least two stations") }
   var positions: Positions = Map()
   for at, station in stations {
@@ -75,7 +83,10 @@ fn index_stations(stations: [StationEntry]) -> Positions {
   positions
 }
 
-fn check_bands(bands: [Band], stations: [StationEntry]) {
+fn check_bands(bands: [Band], stations: [Station]) {
+  require stations.size >= 1
+  claim succeeds == covers(bands, stations)
+
   last = bands.last() else fail mistake("a line needs at least one fare band")
   for at in 1..bands.size {
     if bands[at].up_to_km <= bands[at - 1].up_to_km {
@@ -116,6 +127,11 @@ fn read_special_fares(
 }
 
 fn read_services(entries: [ServiceEntry], positions: Positions) -> List<Service> {
+  proved require every _, at in positions { at < positions.size }
+  claim if succeeds {
+    result.size >= 1 and every service in result { can_run(service, positions.size) }
+  }
+
   if entries.is_empty() { fail mistake("a line needs at least one service") }
   var services = List<Service>(), names = Set<Text>()
   for entry in entries {
@@ -128,6 +144,9 @@ fn read_services(entries: [ServiceEntry], positions: Positions) -> List<Service>
 }
 
 fn read_service(entry: ServiceEntry, positions: Positions) -> Service {
+  proved require every _, at in positions { at < positions.size }
+  claim if succeeds { can_run(result, positions.size) }
+
   label = "service {entry.name}"
   if entry.stops.size < 2 { fail mistake("{label}: it needs at least two stops") }
   stops = entry.stops.map(name => find_station(positions, name, label))

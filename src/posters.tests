@@ -1,13 +1,13 @@
-import ./line { Service }
+import ./line { Service, Station }
 import ./plan { make_plan }
 import ./read_back { Page, read_pages }
-import ./sample_lines { evenly_spaced, line_with }
+import ./sample_lines { evenly_spaced, line_with, with_station }
 
 fn posters_of(line: Line) -> List<Page> { read_pages(posters_html(line, make_plan(line).boards)) }
 
 test "a poster has the fare to every other station, in the line's order" {
-  var line = line_with(km: [0, 1, 50.5], bands: [(2, 180), (60, 1230)])
-  line.stations[1].romaji = "Bee"
+  plain = line_with(km: [0, 1, 50.5], bands: [(2, 180), (60, 1230)])
+  line = with_station(plain, 1, Station { name: "B", romaji: "Bee", km: 1 })
   expect posters_of(line)[1] == Page {
     heading: "B|Bee",
     rows: [
@@ -21,8 +21,8 @@ test "a poster has the fare to every other station, in the line's order" {
 }
 
 test "a poster lists a slip only for the services that can be boarded there" {
-  var line = line_with(km: [0, 1, 2], bands: [(2, 180)])
-  line.services.push(Service { name: "Rapid", stops: [2, 0] })
+  rapid = Service { name: "Rapid", stops: [2, 0] }
+  line = line_with(km: [0, 1, 2], bands: [(2, 180)], other_services: [rapid])
   expect posters_of(line).map(page => page.notes) == [["1|Local"], ["2|Local"], ["1|Rapid"]]
 }
 
@@ -33,7 +33,7 @@ test "a long line is set in smaller type" {
 }
 
 test "a name is printed as it's written, even if it looks like markup" {
-  var line = line_with(km: [0, 1], bands: [(2, 180)])
-  line.stations[0].name = "<b>A &amp; B"
+  plain = line_with(km: [0, 1], bands: [(2, 180)])
+  line = with_station(plain, 0, Station { name: "<b>A &amp; B", km: 0 })
   expect posters_of(line)[0].heading == "<b>A &amp; B"
 }

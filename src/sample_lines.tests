@@ -4,16 +4,32 @@ import ./line { Line, Service, Station, WindowCount }
 
 // The stations are called A, B, C and so on. One service stops at them all, and a child's fare is
 // rounded up to 10 yen.
-pub fn line_with(km: [Km], bands: [(Km, Yen)], windows: WindowCount = 10) -> Line {
-  Line {
+pub fn line_with(
+  km: [Km],
+  bands: [(Km, Yen)],
+  windows: WindowCount = 10,
+  other_services: [Service] = [],
+) -> Line {
+  Line(
     name: "Test Line",
     stations: List.filled_by(km.size, at => Station { name: "{Char(u8(65 + at))}", km: km[at] }),
     bands: bands.map(((up_to_km, yen)) => Band { up_to_km, yen }),
     special_fares: Map(),
     child_rounding: ChildRounding { round: :up, to_yen: 10 },
-    windows,
-    services: [Service { name: "Local", stops: List.filled_by(km.size, at => at) }],
-  }
+    windows: windows,
+    services: [Service { name: "Local", stops: List.filled_by(km.size, at => at) }]
+      + other_services,
+  )
+}
+
+// The same line, with one station replaced.
+pub fn with_station(line: Line, at: Size, station: Station) -> Line {
+  var stations = line.stations
+  stations[at] = station
+  Line(
+    line.name, stations, line.bands, line.special_fares, line.child_rounding, line.windows,
+    line.services,
+  )
 }
 
 // The positions of stations that are 1 km apart.

@@ -1,6 +1,6 @@
 // Gives each boarding stop of a service its slip number. Here a "stop" is a position in
 // `Service.stops`, and passengers board at every stop but the last.
-import ./line { Line, Service }
+import ./line { Line, Service, has_real_stops }
 
 pub type Numbering =
   // The number for each boarding stop, counting from 1.
@@ -10,6 +10,8 @@ pub type Numbering =
 
 // Two stops' fares match, for adults and for children, at every stop after both.
 pub spec fn fares_match(line: Line, service: Service, earlier: Int, later: Int) -> Bool {
+  require has_real_stops(service, line.stations.size), 0 <= earlier < later
+
   every exit in later + 1..service.stops.size {
     line.fare(service.stops[earlier], service.stops[exit])
       == line.fare(service.stops[later], service.stops[exit])
@@ -17,7 +19,7 @@ pub spec fn fares_match(line: Line, service: Service, earlier: Int, later: Int) 
 }
 
 pub fn assign_slips(line: Line, service: Service) -> Numbering {
-  require service.stops.size >= 2
+  proved require has_real_stops(service, line.stations.size)
   claim if result is :fits(numbers) {
     numbers.size == service.stops.size - 1
       and every number in numbers { 1 <= number <= line.windows }
@@ -59,6 +61,7 @@ pub fn assign_slips(line: Line, service: Service) -> Numbering {
 
 // Returns the nearest earlier stop that this one may share a number with.
 fn find_partner(line: Line, service: Service, stop: Size) -> Size? {
+  proved require has_real_stops(service, line.stations.size)
   claim match result {
     some(partner) => partner < stop and fares_match(line, service, partner, stop)
     none => every earlier in 0..stop { not fares_match(line, service, earlier, stop) }
@@ -72,6 +75,7 @@ fn find_partner(line: Line, service: Service, stop: Size) -> Size? {
 }
 
 fn may_share(line: Line, service: Service, earlier: Size, later: Size) -> Bool {
+  proved require has_real_stops(service, line.stations.size) and earlier < later
   claim result == fares_match(line, service, earlier, later)
 
   stops = service.stops
@@ -171,6 +175,7 @@ proof fn sharing_is_safe(
   numbers: [Int],
   count: Int,
 ) {
+  require has_real_stops(service, line.stations.size)
   require 0 <= count <= numbers.size < service.stops.size, follows_partners(numbers, partners)
   require every stop, partner in partners {
     if partner is some(earlier) { fares_match(line, service, earlier, stop) }
