@@ -37,12 +37,22 @@ pub spec fn shows_own_fares(
   }
 }
 
+// There's a window for each number in use and no other, and it's dark until that number is issued.
+pub spec fn lights_only_issued(display: [Fare?], numbers: [Int], exit: Int) -> Bool {
+  numbers.has(display.size)
+    and (every number in numbers { number <= display.size })
+    and every at, window in display {
+      (window is none) == every entry, number in numbers { entry >= exit or number != at + 1 }
+    }
+}
+
 pub fn Board.new(line: Line, service: Service, numbers: [Int]) -> Board {
   proved require is_safe(line, service, numbers)
   claim result.service == service and result.numbers == numbers
   claim result.displays.size == service.stops.size
   claim every exit, display in result.displays {
     shows_own_fares(display, line, service, numbers, exit)
+      and lights_only_issued(display, numbers, exit)
   }
 
   var displays = List<Display>()
@@ -53,6 +63,7 @@ pub fn Board.new(line: Line, service: Service, numbers: [Int]) -> Board {
 fn display_at(line: Line, service: Service, numbers: [Int], exit: Size) -> Display {
   proved require is_safe(line, service, numbers) and exit < service.stops.size
   claim shows_own_fares(result, line, service, numbers, exit)
+  claim lights_only_issued(result, numbers, exit)
 
   window_count = numbers.max() else panic("a service has at least two stops")
   var display: Display = List.filled(window_count, none)

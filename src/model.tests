@@ -163,6 +163,8 @@ fn World.expect_outputs(self) {
   posters = read_pages(saved("posters.html"))
   cards = read_pages(saved("driver-cards.html"))
   sequence = csv.rows(saved("board.csv"), ',')
+  expect sequence[0][5..] == List.filled_by(min(@windows, @size() - 1), at => "{at + 1}")
+  expect sequence.all(row => row.size == sequence[0].size)
   for from in 0..@size() {
     expect posters[from].heading == "S{from}"
     for to in 0..@size() {
@@ -191,6 +193,14 @@ fn World.expect_outputs(self) {
         expect rows[2 * exit][4 + slip] == "{adult}" and rows[2 * exit + 1][4 + slip] == "{child}"
         expect find_on_card(sheets, stops[entry], stops[exit]) == [("{slip}", "{adult}|{child}")]
       }
+    }
+
+    // Each row names its stop and the slip to issue there, and only issued numbers are lit.
+    for at, row in rows {
+      stop = at / 2
+      slip = if stop < slips.size { "{slips[stop]}" } else { "" }
+      expect row[1..5] == ["{stop + 1}", "S{stops[stop]}", slip, ["adult", "child"][at % 2]]
+      for window, cell in row[5..] { expect cell.is_empty() != slips[..stop].has(window + 1) }
     }
 
     // The card has no other fares, and its stops are in the order of the route.

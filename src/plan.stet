@@ -1,6 +1,6 @@
 // Everything that's worked out from a line before anything is written.
 import ./anomalies { Anomaly, find_anomalies }
-import ./board { Board, shows_own_fares }
+import ./board { Board, lights_only_issued, shows_own_fares }
 import ./line { Line, Service }
 import ./slips { assign_slips }
 
@@ -14,6 +14,7 @@ pub fn make_plan(line: Line) -> Plan {
   claim result.boards.size + result.misfits.size == line.services.size
 
   // However the numbers were chosen, each slip has a window, and it shows its holder's own fare.
+  // A window is dark until its slip has been issued.
   claim every board in result.boards {
     line.services.has(board.service)
       and board.displays.size == board.service.stops.size
@@ -21,6 +22,7 @@ pub fn make_plan(line: Line) -> Plan {
       and board.numbers.all(number => number <= line.windows)
       and every exit, display in board.displays {
         shows_own_fares(display, line, board.service, board.numbers, exit)
+          and lights_only_issued(display, board.numbers, exit)
       }
   }
 
