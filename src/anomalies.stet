@@ -9,19 +9,14 @@ pub data Journey { to: Size, km: Km, fare: Fare }
 pub data Anomaly { from: Size, passenger: Passenger, journey: Journey, longer: Journey }
 
 pub fn find_anomalies(line: Line) -> List<Anomaly> {
-  // Nothing is reported falsely.
-  claim every found in result {
-    is_journey(line, found.from, found.journey)
-      and is_journey(line, found.from, found.longer)
-      and undercuts(found.longer, found.journey, found.passenger)
-  }
-
-  // Nothing is missed.
+  claim every found in result { is_real(found, line) }
   claim every from in 0..line.stations.size { misses_nothing(result, line, from) }
+  claim repeats_nothing(result)
 
   var found = List<Anomaly>()
   for from in 0..line.stations.size {
     invariant every done in 0..from { misses_nothing(found, line, done) }
+    invariant repeats_nothing(found) and every anomaly in found { anomaly.from < from }
 
     journeys = journeys_from(line, from)
     found.append(anomalies_among(journeys, from, :adult))
@@ -31,8 +26,21 @@ pub fn find_anomalies(line: Line) -> List<Anomaly> {
   found
 }
 
+// Both journeys are real, and the longer one costs less. No longer journey costs less still.
+pub spec fn is_real(found: Anomaly, line: Line) -> Bool {
+  is_journey(line, found.from, found.journey)
+    and is_journey(line, found.from, found.longer)
+    and undercuts(found.longer, found.journey, found.passenger)
+    and every to in 0..line.stations.size {
+      if line.distance(found.from, to) > found.journey.km {
+        line.fare(found.from, to).paid_by(found.passenger)
+          >= found.longer.fare.paid_by(found.passenger)
+      }
+    }
+}
+
 // Each journey from this station that costs more than a longer one is among the anomalies.
-spec fn misses_nothing(anomalies: [Anomaly], line: Line, from: Int) -> Bool {
+pub spec fn misses_nothing(anomalies: [Anomaly], line: Line, from: Int) -> Bool {
   require 0 <= from < line.stations.size
 
   every to in 0..line.stations.size {
@@ -52,6 +60,16 @@ spec fn misses_nothing(anomalies: [Anomaly], line: Line, from: Int) -> Bool {
   }
 }
 
+pub spec fn repeats_nothing(anomalies: [Anomaly]) -> Bool {
+  every b, later in anomalies {
+    every a in 0..b {
+      anomalies[a].from != later.from
+        or anomalies[a].journey.to != later.journey.to
+        or anomalies[a].passenger != later.passenger
+    }
+  }
+}
+
 // It goes from one of the line's stations to another, and has that journey's length and fare.
 spec fn is_journey(line: Line, from: Size, journey: Journey) -> Bool {
   from < line.stations.size
@@ -65,13 +83,34 @@ spec fn undercuts(longer: Journey, journey: Journey, passenger: Passenger) -> Bo
   longer.km > journey.km and longer.fare.paid_by(passenger) < journey.fare.paid_by(passenger)
 }
 
+spec fn is_cheapest_longer(
+  longer: Journey,
+  journey: Journey,
+  journeys: [Journey],
+  passenger: Passenger,
+) -> Bool {
+  journeys.has(longer) and undercuts(longer, journey, passenger) and every other in journeys {
+    if other.km > journey.km {
+      other.fare.paid_by(passenger) >= longer.fare.paid_by(passenger)
+    }
+  }
+}
+
+spec fn is_in_line_order(journeys: [Journey]) -> Bool {
+  every b in 0..journeys.size {
+    every a in 0..b { journeys[a].to < journeys[b].to }
+  }
+}
+
 fn anomalies_among(journeys: [Journey], from: Size, passenger: Passenger) -> List<Anomaly> {
   claim every found in result {
     found.from == from
+      and found.passenger == passenger
       and journeys.has(found.journey)
-      and journeys.has(found.longer)
-      and undercuts(found.longer, found.journey, found.passenger)
+      and is_cheapest_longer(found.longer, found.journey, journeys, passenger)
   }
+
+  claim if is_in_line_order(journeys) { repeats_nothing(result) }
 
   claim every journey in journeys {
     if any longer in journeys { undercuts(longer, journey, passenger) } {
@@ -82,7 +121,9 @@ fn anomalies_among(journeys: [Journey], from: Size, passenger: Passenger) -> Lis
   }
 
   var found = List<Anomaly>()
-  for journey in journeys {
+  for at, journey in journeys {
+    invariant every anomaly in found { journeys[..at].has(anomaly.journey) }
+
     if cheaper_and_longer(journeys, journey, passenger) is some(longer) {
       found.push(Anomaly { from, passenger, journey, longer })
     }
@@ -93,7 +134,7 @@ fn anomalies_among(journeys: [Journey], from: Size, passenger: Passenger) -> Lis
 
 fn cheaper_and_longer(journeys: [Journey], journey: Journey, passenger: Passenger) -> Journey? {
   claim match result {
-    some(longer) => journeys.has(longer) and undercuts(longer, journey, passenger)
+    some(longer) => is_cheapest_longer(longer, journey, journeys, passenger)
     none => every other in journeys { not undercuts(other, journey, passenger) }
   }
 
@@ -105,7 +146,7 @@ fn cheaper_and_longer(journeys: [Journey], journey: Journey, passenger: Passenge
 
 fn journeys_from(line: Line, from: Size) -> List<Journey> {
   require from < line.stations.size
-  claim every journey in result { is_journey(line, from, journey) }
+  claim is_in_line_order(result) and every journey in result { is_journey(line, from, journey) }
   claim every to in 0..line.stations.size {
     if to != from {
       result.has(Journey { to, km: line.distance(from, to), fare: line.fare(from, to) })

@@ -119,24 +119,37 @@ fn World.can_number(self, stops: [Int], numbers: [Int]) -> Bool {
   false
 }
 
+fn World.km(self, from: Int, to: Int) -> Text {
+  "{@length(from, to) / 10}.{@length(from, to) % 10}"
+}
+
+fn World.describe(self, from: Int, to: Int, who: Int) -> Text {
+  "¥{@fares(from, to)[who]} to S{to} ({@km(from, to)} km)"
+}
+
 fn World.expect_anomalies(self, report: Str) {
-  var count = 0
+  var expected = List<Text>()
   for from in 0..@size() {
     others = List.filled_by(@size(), at => Int(at)).filter(at => at != from)
-    for to in others {
-      for who, passenger in ["adult", "child"] {
-        price = @fares(from, to)[who]
-        is_odd = others.any(further => {
-          @length(from, further) > @length(from, to) and @fares(from, further)[who] < price
-        })
+    for who, passenger in ["adult", "child"] {
+      for to in others {
+        var cheapest = to
+        for further in others {
+          if @length(from, further) > @length(from, to)
+              and @fares(from, further)[who] < @fares(from, cheapest)[who] {
+            cheapest = further
+          }
+        }
 
-        expect report.contains("From S{from}, {passenger}: ¥{price} to S{to} (") == is_odd
-        if is_odd { count += 1 }
+        if cheapest == to { continue }
+        journeys = "{@describe(from, to, who)}, but {@describe(from, cheapest, who)}"
+        expected.push("  From S{from}, {passenger}: {journeys}")
       }
     }
   }
 
-  expect report.count("From S") == count
+  expect report.lines().filter(line => line.contains("From S")).join("\n") == expected.join("\n")
+  expect report.contains("No journey costs more than a longer one.") == expected.is_empty()
 }
 
 fn saved(name: Str) -> Text { read_file("out/{name}") else panic("{name} wasn't saved") }
@@ -170,8 +183,7 @@ fn World.expect_outputs(self) {
     for to in 0..@size() {
       if to == from { continue }
       [adult, child] = @fares(from, to)
-      km = "{@length(from, to) / 10}.{@length(from, to) % 10}"
-      expect posters[from].rows[1 + to] == ["S{to}", km, "¥{adult}", "¥{child}"]
+      expect posters[from].rows[1 + to] == ["S{to}", @km(from, to), "¥{adult}", "¥{child}"]
     }
   }
 
