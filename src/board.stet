@@ -1,8 +1,8 @@
 // What the fare board shows at each stop of a service.
 import csv
 import ./fares { Fare, Passenger }
-import ./line { Line, Service, has_real_stops }
-import ./slips { fares_match }
+import ./line { Line, Service }
+import ./slips { fits_board, is_safe, shares_only_when_full }
 
 // One entry for each window in use, from number 1. It's dark until its number has been issued.
 pub type Display = List<Fare?>
@@ -13,18 +13,8 @@ pub type Board {
   pub readonly displays: List<Display>,  // what's shown to those who leave at each stop
 }
 
-spec fn is_safe(line: Line, service: Service, numbers: [Int]) -> Bool {
-  has_real_stops(service, line.stations.size)
-    and numbers.size == service.stops.size - 1
-    and every later in 0..numbers.size {
-      every earlier in 0..later {
-        if numbers[earlier] == numbers[later] { fares_match(line, service, earlier, later) }
-      }
-    }
-}
-
 // Wherever a passenger boarded, the window with their slip's number shows their own fare.
-pub spec fn shows_own_fares(
+spec fn shows_own_fares(
   display: [Fare?],
   line: Line,
   service: Service,
@@ -38,11 +28,23 @@ pub spec fn shows_own_fares(
 }
 
 // There's a window for each number in use and no other, and it's dark until that number is issued.
-pub spec fn lights_only_issued(display: [Fare?], numbers: [Int], exit: Int) -> Bool {
+spec fn lights_only_issued(display: [Fare?], numbers: [Int], exit: Int) -> Bool {
   numbers.has(display.size)
     and (every number in numbers { number <= display.size })
     and every at, window in display {
       (window is none) == every entry, number in numbers { entry >= exit or number != at + 1 }
+    }
+}
+
+// However the numbers were chosen, each slip has a window. It's dark until the slip has been
+// issued, and then it shows its holder's own fare.
+pub spec fn is_right(board: Board, line: Line) -> Bool {
+  fits_board(line, board.service, board.numbers)
+    and shares_only_when_full(line, board.numbers)
+    and board.displays.size == board.service.stops.size
+    and every exit, display in board.displays {
+      shows_own_fares(display, line, board.service, board.numbers, exit)
+        and lights_only_issued(display, board.numbers, exit)
     }
 }
 

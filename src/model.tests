@@ -1,7 +1,7 @@
 // Builds generated lines with the real main, reads the saved files back, and compares them with a
 // slow model of SPEC.md. The model calls none of the program's code.
 import csv
-import server/scenarios { read_file, run_command }
+import server/scenarios { read_file, run_command, write_file }
 import ./main
 import ./read_back { Page, read_pages }
 
@@ -226,10 +226,11 @@ fn World.expect_outputs(self) {
   }
 }
 
-// A refusal names more stops than there are windows, and no two of them may share.
-fn World.expect_refusals(self, report: Str) {
+// A refusal names more stops than there are windows, and no two of them may share. Returns the
+// most windows that any service is said to need.
+fn World.expect_refusals(self, report: Str) -> Int {
   lines = report.lines()
-  expect report.contains("Too few windows")
+  var most_needed = 0
   for (name, stops) in @services() {
     at = lines.find_where(line => line.starts_with("Too few windows for {name}:")) else continue
     names = lines[at + 1].trim_prefix("  No two of these can share a number: ").split_text(", ")
@@ -238,7 +239,11 @@ fn World.expect_refusals(self, report: Str) {
     for later, b in apart {
       expect b < stops.size - 1 and apart[..later].all(a => not @may_share(stops, a, b))
     }
+
+    most_needed = max(most_needed, apart.size)
   }
+
+  most_needed
 }
 
 // Builds the line, and returns whether it fitted the board.
@@ -251,7 +256,14 @@ fn World.build(self) -> Bool {
   }
 
   expect result.exit_code == 1 and read_file("out/board.csv") is none
-  @expect_refusals(result.stdout)
+  needed = @expect_refusals(result.stdout)
+  expect needed > @windows
+
+  // A board of the size that the report asks for is enough.
+  larger = World { ..self, windows: needed }
+  write_file("line.json", larger.file())
+  expect run_command("build line.json out").exit_code == 0
+  larger.expect_outputs()
   false
 }
 

@@ -1,8 +1,8 @@
 // Everything that's worked out from a line before anything is written.
-import ./anomalies { Anomaly, find_anomalies }
-import ./board { Board, lights_only_issued, shows_own_fares }
+import ./anomalies { Anomaly, find_anomalies, is_real, misses_nothing, repeats_nothing }
+import ./board { Board, is_right }
 import ./line { Line, Service }
-import ./slips { assign_slips }
+import ./slips { assign_slips, fits_board, no_numbering_fits, outnumber_windows }
 
 // A service that doesn't fit the board. No two of the stops in `apart` may share a number.
 pub data Misfit { service: Service, apart: List<Size> }
@@ -11,20 +11,28 @@ pub data Misfit { service: Service, apart: List<Size> }
 pub data Plan { boards: List<Board>, misfits: List<Misfit>, anomalies: List<Anomaly> }
 
 pub fn make_plan(line: Line) -> Plan {
+  // No service is left out, added or repeated.
   claim result.boards.size + result.misfits.size == line.services.size
-
-  // However the numbers were chosen, each slip has a window, and it shows its holder's own fare.
-  // A window is dark until its slip has been issued.
-  claim every board in result.boards {
-    line.services.has(board.service)
-      and board.displays.size == board.service.stops.size
-      and board.numbers.size == board.service.stops.size - 1
-      and board.numbers.all(number => number <= line.windows)
-      and every exit, display in board.displays {
-        shows_own_fares(display, line, board.service, board.numbers, exit)
-          and lights_only_issued(display, board.numbers, exit)
-      }
+  claim every service: Service {
+    result.boards.count(board => board.service == service)
+        + result.misfits.count(misfit => misfit.service == service)
+      == line.services.count(each => each == service)
   }
+
+  claim if result.misfits.is_empty() { result.boards.map(board => board.service) == line.services }
+  claim every board in result.boards { line.services.has(board.service) and is_right(board, line) }
+
+  // A service is refused only if no numbering could fit, and the stops in `apart` show why.
+  claim every misfit in result.misfits { outnumber_windows(line, misfit.service, misfit.apart) }
+  claim every misfit in result.misfits {
+    every numbers: List<Int> { not fits_board(line, misfit.service, numbers) }
+  } by {
+    no_numbering_fits(line, misfit.service, misfit.apart, numbers)
+  }
+
+  claim every found in result.anomalies { is_real(found, line) }
+  claim every from in 0..line.stations.size { misses_nothing(result.anomalies, line, from) }
+  claim repeats_nothing(result.anomalies)
 
   var boards = List<Board>(), misfits = List<Misfit>()
   for service in line.services {

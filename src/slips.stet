@@ -18,34 +18,44 @@ pub spec fn fares_match(line: Line, service: Service, earlier: Int, later: Int) 
   }
 }
 
-pub fn assign_slips(line: Line, service: Service) -> Numbering {
-  proved require has_real_stops(service, line.stations.size)
-  claim if result is :fits(numbers) {
-    numbers.size == service.stops.size - 1
-      and every number in numbers { 1 <= number <= line.windows }
-  }
-
-  claim if result is :fits(numbers) {
-    every later in 0..numbers.size {
+// Each boarding stop has a number, and two have the same one only if their fares match.
+pub spec fn is_safe(line: Line, service: Service, numbers: [Int]) -> Bool {
+  has_real_stops(service, line.stations.size)
+    and numbers.size == service.stops.size - 1
+    and every later in 0..numbers.size {
       every earlier in 0..later {
         if numbers[earlier] == numbers[later] { fares_match(line, service, earlier, later) }
       }
     }
-  }
+}
 
-  // No window is left idle while stops share.
-  claim if result is :fits(numbers) {
-    every number in 1..=min(line.windows, numbers.size) { numbers.has(number) }
-  }
+pub spec fn fits_board(line: Line, service: Service, numbers: [Int]) -> Bool {
+  is_safe(line, service, numbers) and every number in numbers { 1 <= number <= line.windows }
+}
 
-  // A refusal shows that no numbering could fit.
-  claim if result is :too_few_windows(apart) {
-    apart.size > line.windows and every b in 0..apart.size {
+// No window is left idle while stops share.
+pub spec fn shares_only_when_full(line: Line, numbers: [Int]) -> Bool {
+  every number in 1..=min(line.windows, numbers.size) { numbers.has(number) }
+}
+
+// There are more of these boarding stops than windows, and no two of them may share a number.
+pub spec fn outnumber_windows(line: Line, service: Service, apart: [Size]) -> Bool {
+  has_real_stops(service, line.stations.size)
+    and apart.size > line.windows
+    and every b in 0..apart.size {
       apart[b] < service.stops.size - 1 and every a in 0..b {
         apart[a] < apart[b] and not fares_match(line, service, apart[a], apart[b])
       }
     }
+}
+
+pub fn assign_slips(line: Line, service: Service) -> Numbering {
+  proved require has_real_stops(service, line.stations.size)
+  claim if result is :fits(numbers) {
+    fits_board(line, service, numbers) and shares_only_when_full(line, numbers)
   }
+
+  claim if result is :too_few_windows(apart) { outnumber_windows(line, service, apart) }
 
   // A stop that matches no earlier one needs a new number, and any other can reuse its partner's.
   // So this is the most sharing that's possible.
@@ -188,4 +198,19 @@ proof fn sharing_is_safe(
   }
 
   if count > 0 { sharing_is_safe(line, service, partners, numbers, count - 1) }
+}
+
+// Each of the stops in `apart` would need a window of its own, so a refusal is never needless.
+pub proof fn no_numbering_fits(line: Line, service: Service, apart: [Size], numbers: [Int]) {
+  require outnumber_windows(line, service, apart)
+  claim not fits_board(line, service, numbers)
+
+  if fits_board(line, service, numbers) {
+    pigeonhole_in_range(
+      apart.map(stop => numbers.get(stop) else 0),
+      number => number,
+      1,
+      line.windows + 1,
+    )
+  }
 }
