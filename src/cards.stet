@@ -1,7 +1,7 @@
 // The driver's card for each service: a column for each boarding stop, headed by its slip number,
 // and a row for each stop where a passenger may leave.
 import markup
-import ./board { Board }
+import ./board { Board, is_right }
 import ./fares { Fare }
 import ./line { Line }
 import ./printing { document, station_label }
@@ -9,29 +9,97 @@ import ./printing { document, station_label }
 // As many as fit across an A4 page. A longer service goes on to further sheets.
 const columns_per_sheet = 10
 
+pub data Column { station: Size, slip: Int, is_shared: Bool }
+
+// There's a fare for each column, or none if the train hasn't left that column's stop yet.
+pub data Row { station: Size, fares: List<Fare?> }
+pub data Sheet { columns: List<Column>, rows: List<Row> }
+
 pub fn cards_html(line: Line, boards: [Board]) -> Text {
-  var sheets = List<Html>()
+  proved require every board in boards { is_right(board, line) }
+
+  var pages = List<Html>()
   for board in boards {
-    for first in 0..board.numbers.size by columns_per_sheet {
-      sheets.push(sheet(line, board, first))
+    sheets = card(line, board)
+    for at, sheet in sheets {
+      pages.push(sheet_html(line, board.service.name, sheet, "{at + 1}/{sheets.size}"))
     }
   }
 
-  document("{line.name} 運転士用運賃表 Driver's cards", sheets)
+  document("{line.name} 運転士用運賃表 Driver's cards", pages)
+}
+
+// The sheet has up to ten boarding stops, from `first` on, and a row for every stop after that one.
+// Each fare is the one between the two stations that head its column and its row.
+spec fn is_sheet_from(sheet: Sheet, line: Line, board: Board, first: Int) -> Bool {
+  require is_right(board, line), first >= 0
+
+  stops = board.service.stops
+  sheet.columns.size == min(10, board.numbers.size - first)
+    and sheet.rows.size == board.numbers.size - first
+    and (every at, column in sheet.columns {
+      column.station == stops[first + at] and column.slip == board.numbers[first + at]
+    })
+    and every down, row in sheet.rows {
+      row.station == stops[first + 1 + down]
+        and row.fares.size == sheet.columns.size
+        and every across, fare in row.fares {
+          if across <= down {
+            fare == line.fare(sheet.columns[across].station, row.station)
+          } else {
+            fare is none
+          }
+        }
+    }
+}
+
+pub fn card(line: Line, board: Board) -> List<Sheet> {
+  proved require is_right(board, line)
+  claim result.size == board.numbers.size.ceil_div(10)
+  claim every at, sheet in result { is_sheet_from(sheet, line, board, 10 * at) }
+
+  sheet_count = board.numbers.size.ceil_div(columns_per_sheet)
+  List.filled_by(sheet_count, at => sheet_from(line, board, at * columns_per_sheet))
+}
+
+fn sheet_from(line: Line, board: Board, first: Size) -> Sheet {
+  proved require is_right(board, line) and first < board.numbers.size
+  claim is_sheet_from(result, line, board, first)
+
+  end = min(first + columns_per_sheet, board.numbers.size)
+  Sheet {
+    columns: List.filled_by(end - first, at => column_for(board, first + at)),
+    rows: List.filled_by(
+      board.numbers.size - first,
+      at => row_for(line, board.service.stops, first, end, first + 1 + at),
+    ),
+  }
+}
+
+fn column_for(board: Board, entry: Size) -> Column {
+  slip = board.numbers[entry]
+  Column {
+    station: board.service.stops[entry],
+    slip,
+    is_shared: board.stops_issuing(slip).size > 1,
+  }
+}
+
+fn row_for(line: Line, stops: [Size], first: Size, end: Size, exit: Size) -> Row {
+  var fares: List<Fare?> = List.filled(end - first, none)
+  for entry in first..min(end, exit) { fares[entry - first] = line.fare(stops[entry], stops[exit]) }
+  Row { station: stops[exit], fares }
 }
 
 // A table that runs over a page repeats its heading row, so that row names the service too.
-fn sheet(line: Line, board: Board, first: Size) -> Html {
-  end = min(first + columns_per_sheet, board.numbers.size)
-  var headings = List<Html>(), rows = List<Html>()
-  for entry in first..end { headings.push(column_heading(line, board, entry)) }
-  for exit in first + 1..board.service.stops.size { rows.push(row(line, board, first, end, exit)) }
-  position = "{first / columns_per_sheet + 1}/{board.numbers.size.ceil_div(columns_per_sheet)}"
+fn sheet_html(line: Line, service_name: Str, sheet: Sheet, position: Str) -> Html {
+  headings = sheet.columns.map(column => column_html(line, column))
+  rows = sheet.rows.map(row => row_html(line, row))
   """
     <section class="card">
-    <header><p>{line.name} ・ 運転士用運賃表 Driver's card {position}</p><h1>{board.service.name}</h1></header>
+    <header><p>{line.name} ・ 運転士用運賃表 Driver's card {position}</p><h1>{service_name}</h1></header>
     <table>
-    <thead><tr><th>{board.service.name}<br>整理券 Slip →<br>降車 Leaving at ↓</th>{headings}</tr></thead>
+    <thead><tr><th>{service_name}<br>整理券 Slip →<br>降車 Leaving at ↓</th>{headings}</tr></thead>
     <tbody>
     {rows}</tbody>
     </table>
@@ -41,25 +109,18 @@ fn sheet(line: Line, board: Board, first: Size) -> Html {
     """
 }
 
-fn column_heading(line: Line, board: Board, entry: Size) -> Html {
-  number = board.numbers[entry]
-  class = if board.stops_issuing(number).size > 1 { "slip shared" } else { "slip" }
-  name = station_label(line.stations[board.service.stops[entry]])
-  "<th><span class='{class}'>{number}</span><br>{name}</th>"
+fn column_html(line: Line, column: Column) -> Html {
+  class = if column.is_shared { "slip shared" } else { "slip" }
+  name = station_label(line.stations[column.station])
+  "<th><span class='{class}'>{column.slip}</span><br>{name}</th>"
 }
 
-fn row(line: Line, board: Board, first: Size, end: Size, exit: Size) -> Html {
-  stops = board.service.stops
-  var cells = List<Html>()
-  for entry in first..end {
-    cells.push(
-      if entry < exit { fare_cell(line.fare(stops[entry], stops[exit])) } else { "<td></td>" }
-    )
-  }
-
-  "<tr><th>{station_label(line.stations[stops[exit]])}</th>{cells}</tr>\n"
+fn row_html(line: Line, row: Row) -> Html {
+  cells = row.fares.map(fare => fare_cell(fare))
+  "<tr><th>{station_label(line.stations[row.station])}</th>{cells}</tr>\n"
 }
 
-fn fare_cell(fare: Fare) -> Html {
+fn fare_cell(cell: Fare?) -> Html {
+  fare = cell else return "<td></td>"
   "<td><b>{fare.adult.with_commas()}</b><br>{fare.child.with_commas()}</td>"
 }

@@ -5,7 +5,7 @@
 import cli
 import io
 import system
-import ./board { board_csv }
+import ./board { board_csv, is_right }
 import ./cards { cards_html }
 import ./line { Line }
 import ./line_file
@@ -43,6 +43,10 @@ fn print(text: Str) {
 }
 
 fn save(source: Path, folder: Path, line: Line, plan: Plan) {
+  // Nothing is saved unless every service has a board, worked out from this line.
+  proved require plan.boards.map(board => board.service) == line.services
+  proved require every board in plan.boards { is_right(board, line) }
+
   documents = [
     Document { name: "board.csv", contents: board_csv(line, plan.boards) },
     Document { name: "posters.html", contents: posters_html(line, plan.boards) },
