@@ -39,7 +39,8 @@ spec fn lights_only_issued(display: [Fare?], numbers: [Int], exit: Int) -> Bool 
 // However the numbers were chosen, each slip has a window. It's dark until the slip has been
 // issued, and then it shows its holder's own fare.
 pub spec fn is_right(board: Board, line: Line) -> Bool {
-  fits_board(line, board.service, board.numbers)
+  line.services.has(board.service)
+    and fits_board(line, board.service, board.numbers)
     and shares_only_when_full(line, board.numbers)
     and board.displays.size == board.service.stops.size
     and every exit, display in board.displays {

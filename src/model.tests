@@ -190,6 +190,7 @@ fn World.expect_outputs(self) {
   expect cards.map(sheet => sheet.heading)
     == @services().flat_map(((name, stops)) => List.filled((stops.size - 1).ceil_div(10), name))
 
+  var notes = List.filled(@size(), List<Text>())
   for (name, stops) in @services() {
     sheets = cards.filter(sheet => sheet.heading == name)
     rows = sequence.filter(row => row[0] == name)
@@ -198,7 +199,7 @@ fn World.expect_outputs(self) {
     expect Set.of(slips).size == min(@windows, slips.size)
     for entry, slip in slips {
       expect 1 <= slip <= @windows
-      expect posters[stops[entry]].notes.has("{slip}|{name}")
+      notes[stops[entry]].push("{slip}|{name}")
       for exit in entry + 1..stops.size {
         [adult, child] = @fares(stops[entry], stops[exit])
         expect rows[2 * exit][2] == "S{stops[exit]}"
@@ -224,6 +225,8 @@ fn World.expect_outputs(self) {
       expect sheet.rows[1..].map(row => row[0]) == stops[10 * at + 1..].map(to => "S{to}")
     }
   }
+
+  expect posters.map(poster => poster.notes) == notes
 }
 
 // A refusal names more stops than there are windows, and no two of them may share. Returns the

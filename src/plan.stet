@@ -20,7 +20,7 @@ pub fn make_plan(line: Line) -> Plan {
   }
 
   claim if result.misfits.is_empty() { result.boards.map(board => board.service) == line.services }
-  claim every board in result.boards { line.services.has(board.service) and is_right(board, line) }
+  claim every board in result.boards { is_right(board, line) }
 
   // A service is refused only if no numbering could fit, and the stops in `apart` show why.
   claim every misfit in result.misfits { outnumber_windows(line, misfit.service, misfit.apart) }

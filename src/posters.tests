@@ -1,4 +1,4 @@
-import ./line { Service, Station }
+import ./line { Service }
 import ./plan { make_plan }
 import ./read_back { Page, read_pages }
 import ./sample_lines { evenly_spaced, line_with, with_station }
