@@ -96,6 +96,8 @@ pub fn Board.stops_issuing(self, number: Int) -> List<Size> {
 
 // The display sequence of every service, with an adult's row and a child's for each stop.
 pub fn board_csv(line: Line, boards: [Board]) -> Text {
+  proved require every board in boards { is_right(board, line) }
+
   window_count =
     boards.map(board => board.window_count()).max() else panic("a line has at least one service")
   var out = csv.Writer.for_programs(',')
@@ -104,21 +106,45 @@ pub fn board_csv(line: Line, boards: [Board]) -> Text {
   out.end_row()
 
   for board in boards {
-    for stop, display in board.displays {
+    for stop in 0..board.displays.size {
       for passenger in Passenger.all {
-        out.write_cell(board.service.name)
-        out.write_cell("{stop + 1}")
-        out.write_cell(line.stations[board.service.stops[stop]].name)
-        out.write_cell(if board.numbers.get(stop) is some(number) { "{number}" } else { "" })
-        out.write_cell(passenger.name)
-        for window in display { out.write_cell(window_text(window, passenger)) }
-        for _ in display.size..window_count { out.write_cell("") }
+        for cell in csv_cells(line, board, stop, passenger) { out.write_cell(cell) }
+        for _ in board.window_count()..window_count { out.write_cell("") }
         out.end_row()
       }
     }
   }
 
   out.take_text()
+}
+
+// One row of the sequence: five cells that say where and for whom it is, and then the windows.
+pub fn csv_cells(line: Line, board: Board, stop: Size, passenger: Passenger) -> List<Text> {
+  proved require is_right(board, line) and stop < board.service.stops.size
+  spec stops = board.service.stops
+  claim result.size == 5 + board.displays[stop].size
+  claim result[0] == board.service.name and result[2] == line.stations[stops[stop]].name
+  claim result[3] == if stop < board.numbers.size { "{board.numbers[stop]}" } else { "" }
+  claim result[4] == passenger.name
+
+  // Each passenger on board finds their own fare under their slip's number, and the rest are dark.
+  claim every entry in 0..stop {
+    result[4 + board.numbers[entry]] == "{line.fare(stops[entry], stops[stop]).paid_by(passenger)}"
+  }
+
+  claim every number in 1..=result.size - 5 {
+    board.numbers[..stop].has(number) or result[4 + number] == ""
+  }
+
+  var cells: List<Text> = [
+    board.service.name,
+    "{stop + 1}",
+    line.stations[board.service.stops[stop]].name,
+    if board.numbers.get(stop) is some(number) { "{number}" } else { "" },
+    passenger.name,
+  ]
+  cells.append(board.displays[stop].map(window => window_text(window, passenger)))
+  cells
 }
 
 fn window_text(window: Fare?, passenger: Passenger) -> Text {
