@@ -14,6 +14,9 @@ import ./plan { Plan, make_plan }
 import ./posters { posters_html }
 import ./report { report }
 
+// The folder is only ever changed by `output.save`, which replaces it whole.
+claim never uses files except [files.read, output.save]
+
 // Makes the fare boards, posters and driver's cards for a numbered-ticket railway.
 data Options { command: Command }
 
@@ -64,6 +67,14 @@ fn save(source: Path, folder: Path, line: Line, plan: Plan) {
 }
 
 fn run(file: cli.File, folder: Path?) {
+  claim output.save.calls.size <= 1
+  claim if folder is none { output.save never called }
+
+  // A run that succeeds has printed the report, and saved the files if it was asked to.
+  claim if succeeds {
+    print returned _ and (folder is none or output.save returned _)
+  }
+
   line = read_line(file)
   plan = make_plan(line)
 

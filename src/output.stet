@@ -10,6 +10,15 @@ pub data ForeignFile { name: Text }
 
 // Replaces the whole folder in one step, or creates it. `source` is the file that they came from.
 pub fn save(folder: Path, documents: [Document], source: Path) {
+  // Every file is written in one replacement of the whole folder.
+  claim never uses files except [
+    files.read,
+    file_trees.save_tree_with,
+    file_trees.TreeWriter.add_file,
+  ]
+  claim file_trees.save_tree_with.calls.size <= 1
+  claim if succeeds { file_trees.save_tree_with returned _ }
+
   entries = io.list(folder) catch io.Error { reason: :missing, .. } { [] }
   for entry in entries {
     is_ours = entry.stat.kind == :file and documents.any(document => document.name == entry.name)

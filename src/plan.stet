@@ -11,6 +11,9 @@ pub data Misfit { service: Service, apart: List<Size> }
 pub data Plan { boards: List<Board>, misfits: List<Misfit>, anomalies: List<Anomaly> }
 
 pub fn make_plan(line: Line) -> Plan {
+  claim never panics
+  claim terminates
+
   // No service is left out, added or repeated.
   claim result.boards.size + result.misfits.size == line.services.size
   claim every service: Service {

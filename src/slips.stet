@@ -121,6 +121,8 @@ fn use_spare_windows(edit partners: List<Size?>, windows: Int) {
   claim every stop, partner in partners { partner is none or partner == (old partners)[stop] }
 
   while partners.count(partner => partner is none) < windows {
+    decreases windows - partners.count(partner => partner is none)
+
     stop = furthest_from_partner(partners) else break
     partners[stop] = none
   }
