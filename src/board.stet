@@ -12,6 +12,7 @@ pub type Board {
   pub readonly numbers: List<Int>,       // the slip that's issued at each stop but the last
   pub readonly displays: List<Display>,  // what's shown to those who leave at each stop
 }
+  claim @displays.size == @service.stops.size and @displays.size == @numbers.size + 1
 
 // Wherever a passenger boarded, the window with their slip's number shows their own fare.
 spec fn shows_own_fares(
@@ -86,6 +87,9 @@ pub fn Board.slip_issued_at(self, station: Size) -> Int? {
 }
 
 pub fn Board.stops_issuing(self, number: Int) -> List<Size> {
+  claim every stop in result { stop < @numbers.size and @numbers[stop] == number }
+  claim every stop, issued in @numbers { issued != number or result.has(stop) }
+
   var stops = List<Size>()
   for stop, issued in @numbers {
     if issued == number { stops.push(stop) }

@@ -5,14 +5,14 @@
 import cli
 import io
 import system
-import ./board { board_csv, is_right }
+import ./board { board_csv }
 import ./cards { cards_html }
 import ./line { Line }
 import ./line_file
 import ./output { Document }
-import ./plan { Plan, make_plan }
+import ./plan { Plan, is_plan_for, make_plan }
 import ./posters { posters_html }
-import ./report { report }
+import ./report { journey_count, report }
 
 // The folder is only ever changed by `output.save`, which replaces it whole.
 claim never uses files except [files.read, output.save]
@@ -48,7 +48,7 @@ fn print(text: Str) {
 fn save(source: Path, folder: Path, line: Line, plan: Plan) {
   // Nothing is saved unless every service has a board, worked out from this line.
   proved require plan.boards.map(board => board.service) == line.services
-  proved require every board in plan.boards { is_right(board, line) }
+  proved require is_plan_for(plan, line)
 
   documents = [
     Document { name: "board.csv", contents: board_csv(line, plan.boards) },
@@ -88,6 +88,9 @@ fn run(file: cli.File, folder: Path?) {
 }
 
 fn main() -> u8 {
+  // No file, however damaged, makes it crash.
+  claim never panics except [journey_count]
+
   options = cli.read<Options>("fareboard") catch e { return cli.report(e) }
   match options.command {
     :check(file) => run(file, none)

@@ -61,6 +61,23 @@ test "build prints the report, saves it, and replaces an earlier build" with sce
   })
 }
 
+test "the longest distance and the largest fare are written exactly" with scenarios {
+  with_tool(() => {
+    km = "9223372036854775.807"
+    far = example_with(`"km": 23.5`, "\"km\": {km}")
+    write_file("far.json", far.replace(`25, "yen": 730`, "{km}, \"yen\": {Int.max_value()}"))
+    expect run_command("build far.json out").exit_code == 0
+    expect (read_file("out/board.csv") else "").contains("奥山温泉,,adult,9223372036854775807,450,")
+    for page in ["posters.html", "driver-cards.html"] {
+      text = read_file("out/{page}") else ""
+      expect text.contains("9,223,372,036,854,775,807<")
+        and text.contains("4,611,686,018,427,387,910<")
+    }
+
+    expect (read_file("out/posters.html") else "").contains(">{km}<")
+  })
+}
+
 test "nothing is written while a service doesn't fit" with scenarios {
   with_tool(() => {
     write_file("small.json", example_with(`"windows": 6`, `"windows": 5`))

@@ -10,12 +10,21 @@ pub data Misfit { service: Service, apart: List<Size> }
 // Each service is in either `boards` or `misfits`, in the company's order.
 pub data Plan { boards: List<Board>, misfits: List<Misfit>, anomalies: List<Anomaly> }
 
+pub spec fn is_plan_for(plan: Plan, line: Line) -> Bool {
+  plan.boards.size + plan.misfits.size == line.services.size
+    and (every board in plan.boards { is_right(board, line) })
+    and (every misfit in plan.misfits { outnumber_windows(line, misfit.service, misfit.apart) })
+    and (every found in plan.anomalies { is_real(found, line) })
+    and (every from in 0..line.stations.size { misses_nothing(plan.anomalies, line, from) })
+    and repeats_nothing(plan.anomalies)
+}
+
 pub fn make_plan(line: Line) -> Plan {
   claim never panics
   claim terminates
+  claim is_plan_for(result, line)
 
   // No service is left out, added or repeated.
-  claim result.boards.size + result.misfits.size == line.services.size
   claim every service: Service {
     result.boards.count(board => board.service == service)
         + result.misfits.count(misfit => misfit.service == service)
@@ -23,19 +32,13 @@ pub fn make_plan(line: Line) -> Plan {
   }
 
   claim if result.misfits.is_empty() { result.boards.map(board => board.service) == line.services }
-  claim every board in result.boards { is_right(board, line) }
 
-  // A service is refused only if no numbering could fit, and the stops in `apart` show why.
-  claim every misfit in result.misfits { outnumber_windows(line, misfit.service, misfit.apart) }
+  // A service is refused only if no numbering could fit.
   claim every misfit in result.misfits {
     every numbers: List<Int> { not fits_board(line, misfit.service, numbers) }
   } by {
     no_numbering_fits(line, misfit.service, misfit.apart, numbers)
   }
-
-  claim every found in result.anomalies { is_real(found, line) }
-  claim every from in 0..line.stations.size { misses_nothing(result.anomalies, line, from) }
-  claim repeats_nothing(result.anomalies)
 
   var boards = List<Board>(), misfits = List<Misfit>()
   for service in line.services {

@@ -3,11 +3,13 @@ import ./anomalies { Anomaly, Journey }
 import ./board { Board }
 import ./fares { Passenger, km_text, yen_text }
 import ./line { Line, Service }
-import ./plan { Misfit, Plan }
+import ./plan { Misfit, Plan, is_plan_for }
 
 pub fn report(line: Line, plan: Plan) -> Text {
+  proved require is_plan_for(plan, line)
+
   stations = line.stations.size
-  journeys = (stations * (stations - 1)).with_commas()
+  journeys = journey_count(stations).with_commas()
   windows = line.windows.with_noun("window", "windows")
   var sections: List<Text> = ["{line.name}\n{stations} stations, {journeys} journeys, {windows}\n"]
   for board in plan.boards { sections.push(slip_numbers(line, board)) }
@@ -15,6 +17,9 @@ pub fn report(line: Line, plan: Plan) -> Text {
   sections.push(list_anomalies(line, plan.anomalies))
   sections.join("\n")
 }
+
+// This would overflow on a line of three billion stations.
+pub fn journey_count(stations: Size) -> Int { stations * (stations - 1) }
 
 fn stop_names(line: Line, service: Service, stops: [Size]) -> Text {
   stops.map(stop => line.stations[service.stops[stop]].name).join(", ")
