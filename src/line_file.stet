@@ -4,7 +4,8 @@ import scan
 import unicode
 import ./fares { Band, ChildRounding, Km, Yen, km_text }
 import ./line {
-  Line, Service, SpecialFare, Station, WindowCount, can_run, covers, is_in_order, station_pair,
+  Line, Service, SpecialFare, Station, WindowCount, can_run, covers, is_in_order, runs_one_way,
+  station_pair,
 }
 
 pub data Mistake { message: Text }
@@ -40,6 +41,46 @@ fn mistake(take message: Text) -> Mistake { Mistake { message } }
 pub fn parse(source: [u8]) -> Line {
   text = source.utf8() else fail mistake("the file must be saved as UTF-8")
   file = json.decode_strict<LineFile>(text) catch e { fail mistake(with_line_number(e, text)) }
+  line_from(file)
+}
+
+// The line is the one that the company described: nothing is dropped, added or mixed up.
+fn line_from(file: LineFile) -> Line {
+  claim if succeeds {
+    result.bands == file.bands
+      and result.child_rounding == file.child_rounding
+      and result.windows == file.windows
+      and result.stations.size == file.stations.size
+      and every at, station in result.stations {
+        station.name == file.stations[at].name and station.km == file.stations[at].km
+      }
+  }
+
+  claim if succeeds {
+    result.services.size == file.services.size and every at, service in result.services {
+      entry = file.services[at]
+      service.name == entry.name
+        and service.stops.size == entry.stops.size
+        and every step, stop in service.stops { is_called(result, stop, entry.stops[step]) }
+    }
+  }
+
+  // Each special fare is under the key that `Line.fare` looks for, whichever station is named
+  // first.
+  claim if succeeds {
+    result.special_fares.size == file.special_fares.size
+      and every at, stored in result.special_fares.entry_list() {
+        entry = file.special_fares[at]
+        (low, high) = stored.key
+        (one, other) = entry.between
+        low < high
+          and stored.value.adult == entry.yen
+          and stored.value.child == entry.child_yen
+          and ((is_called(result, low, one) and is_called(result, high, other))
+            or (is_called(result, low, other) and is_called(result, high, one)))
+      }
+  }
+
   stations = file.stations.map(at => Station { name: at.name, romaji: at.romaji, km: at.km })
   positions = index_stations(stations)
   check_bands(file.bands, stations)
@@ -54,6 +95,10 @@ pub fn parse(source: [u8]) -> Line {
   )
 }
 
+spec fn is_called(line: Line, station: Size, name: Str) -> Bool {
+  station < line.stations.size and name_key(line.stations[station].name) == name_key(name)
+}
+
 // Syntax errors and unknown names already give their line, and the other errors don't.
 fn with_line_number(problem: json.Error, text: Str) -> Text {
   message = "{problem}"
@@ -65,7 +110,8 @@ fn with_line_number(problem: json.Error, text: Str) -> Text {
 fn index_stations(stations: [Station]) -> Positions {
   claim if succeeds { is_in_order(stations) }
   claim if succeeds {
-    result.size == stations.size and every _, at in result { at < stations.size }
+    result.size == stations.size
+      and every key, at in result { at < stations.size and name_key(stations[at].name) == key }
   }
 
   if stations.size < 2 { fail mistake("a line needs at least two stations") }
@@ -102,15 +148,37 @@ fn check_bands(bands: [Band], stations: [Station]) {
 }
 
 fn find_station(positions: Positions, name: Str, named_by: Str) -> Size {
+  claim if succeeds { positions.get(name_key(name)) == result }
+
   positions.get(name_key(name)) else fail mistake("{named_by}: there's no station called {name}")
+}
+
+spec fn are_special_fares(
+  fares: Map<(Size, Size), SpecialFare>,
+  entries: [SpecialEntry],
+  positions: Positions,
+) -> Bool {
+  fares.size == entries.size and every at, stored in fares.entry_list() {
+    positions.get(name_key(entries[at].between.0)) is some(one)
+      and positions.get(name_key(entries[at].between.1)) is some(other)
+      and one != other
+      and stored.key.0 == min(one, other)
+      and stored.key.1 == max(one, other)
+      and stored.value.adult == entries[at].yen
+      and stored.value.child == entries[at].child_yen
+  }
 }
 
 fn read_special_fares(
   entries: [SpecialEntry],
   positions: Positions,
 ) -> Map<(Size, Size), SpecialFare> {
+  claim if succeeds { are_special_fares(result, entries, positions) }
+
   var special_fares = Map<(Size, Size), SpecialFare>()
-  for entry in entries {
+  for at, entry in entries {
+    invariant are_special_fares(special_fares, entries[..at], positions)
+
     (one, other) = entry.between
     label = "special fare between {one} and {other}"
     pair = station_pair(find_station(positions, one, label), find_station(positions, other, label))
@@ -126,10 +194,18 @@ fn read_special_fares(
   special_fares
 }
 
+spec fn is_service(service: Service, entry: ServiceEntry, positions: Positions) -> Bool {
+  can_run(service, positions.size)
+    and service.name == entry.name
+    and service.stops.size == entry.stops.size
+    and every at, stop in service.stops { positions.get(name_key(entry.stops[at])) == stop }
+}
+
 fn read_services(entries: [ServiceEntry], positions: Positions) -> List<Service> {
   proved require every _, at in positions { at < positions.size }
   claim if succeeds {
-    result.size >= 1 and every service in result { can_run(service, positions.size) }
+    result.size == entries.size >= 1
+      and every at, service in result { is_service(service, entries[at], positions) }
   }
 
   if entries.is_empty() { fail mistake("a line needs at least one service") }
@@ -145,18 +221,27 @@ fn read_services(entries: [ServiceEntry], positions: Positions) -> List<Service>
 
 fn read_service(entry: ServiceEntry, positions: Positions) -> Service {
   proved require every _, at in positions { at < positions.size }
-  claim if succeeds { can_run(result, positions.size) }
+  claim if succeeds { is_service(result, entry, positions) }
 
   label = "service {entry.name}"
   if entry.stops.size < 2 { fail mistake("{label}: it needs at least two stops") }
   stops = entry.stops.map(name => find_station(positions, name, label))
+  prove every at, stop in stops { positions.get(name_key(entry.stops[at])) == stop }
+  prove every stop in stops { stop < positions.size }
   is_outbound = stops[0] < stops[1]
   for at in 1..stops.size {
+    invariant every later in 0..at {
+      every earlier in 0..later {
+        stops[earlier] != stops[later] and (stops[earlier] < stops[later]) == is_outbound
+      }
+    }
+
     if stops[at] == stops[at - 1] or (stops[at - 1] < stops[at]) != is_outbound {
       order = "{entry.stops[at]} can't follow {entry.stops[at - 1]}"
       fail mistake("{label}: {order}, since a service runs one way along the line")
     }
   }
 
+  prove runs_one_way(stops)
   Service { name: entry.name, stops }
 }
