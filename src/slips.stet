@@ -38,6 +38,11 @@ pub spec fn shares_only_when_full(line: Line, numbers: [Int]) -> Bool {
   every number in 1..=min(line.windows, numbers.size) { numbers.has(number) }
 }
 
+// A number is first issued only after the one below it has been.
+spec fn counts_up_from_one(numbers: [Int]) -> Bool {
+  every stop, number in numbers { number == 1 or numbers[..stop].has(number - 1) }
+}
+
 // There are more of these boarding stops than windows, and no two of them may share a number.
 pub spec fn outnumber_windows(line: Line, service: Service, apart: [Size]) -> Bool {
   has_real_stops(service, line.stations.size)
@@ -55,6 +60,7 @@ pub fn assign_slips(line: Line, service: Service) -> Numbering {
     fits_board(line, service, numbers) and shares_only_when_full(line, numbers)
   }
 
+  claim if result is :fits(numbers) { counts_up_from_one(numbers) }
   claim if result is :too_few_windows(apart) { outnumber_windows(line, service, apart) }
 
   // A stop that matches no earlier one needs a new number, and any other can reuse its partner's.
@@ -73,7 +79,9 @@ pub fn assign_slips(line: Line, service: Service) -> Numbering {
 fn find_partner(line: Line, service: Service, stop: Size) -> Size? {
   proved require has_real_stops(service, line.stations.size)
   claim match result {
-    some(partner) => partner < stop and fares_match(line, service, partner, stop)
+    some(partner) => partner < stop
+      and fares_match(line, service, partner, stop)
+      and every nearer in partner + 1..stop { not fares_match(line, service, nearer, stop) }
     none => every earlier in 0..stop { not fares_match(line, service, earlier, stop) }
   }
 
@@ -119,6 +127,9 @@ fn use_spare_windows(edit partners: List<Size?>, windows: Int) {
   claim partners.size == (old partners).size
   claim partners.count(partner => partner is none) == min(windows, partners.size)
   claim every stop, partner in partners { partner is none or partner == (old partners)[stop] }
+  claim every stop, was in old partners {
+    if was is some(earlier) and partners[stop] is none { goes_first(stop, earlier, partners) }
+  }
 
   while partners.count(partner => partner is none) < windows {
     decreases windows - partners.count(partner => partner is none)
@@ -128,15 +139,34 @@ fn use_spare_windows(edit partners: List<Size?>, windows: Int) {
   }
 }
 
+// No other stop in `partners` is further from its partner, or as far and earlier on the route.
+spec fn goes_first(stop: Int, earlier: Int, partners: [Size?]) -> Bool {
+  every other, partner in partners {
+    if partner is some(its_earlier) {
+      other - its_earlier < stop - earlier
+        or (other - its_earlier == stop - earlier and other >= stop)
+    }
+  }
+}
+
 // Returns the earliest if several tie, and none if no stop has a partner.
 fn furthest_from_partner(partners: [Size?]) -> Size? {
   claim match result {
-    some(stop) => stop < partners.size and partners[stop] is not none
+    some(stop) => stop < partners.size
+      and partners[stop] is some(earlier)
+      and goes_first(stop, earlier, partners)
     none => every partner in partners { partner is none }
   }
 
   var furthest: Size? = none, widest_gap = 0
   for stop, partner in partners {
+    invariant match furthest {
+      some(best) => best < stop
+        and partners[best] == best - widest_gap
+        and goes_first(best, best - widest_gap, partners[..stop])
+      none => every each in partners[..stop] { each is none }
+    }
+
     if partner is some(earlier) and (furthest is none or stop - earlier > widest_gap) {
       furthest = stop
       widest_gap = stop - earlier
@@ -149,7 +179,7 @@ fn furthest_from_partner(partners: [Size?]) -> Size? {
 // Each stop takes its partner's number, or else the next unused one.
 fn number_stops(partners: [Size?]) -> List<Int> {
   spec own_numbers = partners.count(partner => partner is none)
-  claim follows_partners(result, partners)
+  claim follows_partners(result, partners) and counts_up_from_one(result)
   claim every number in result { 1 <= number <= own_numbers }
   claim every number in 1..=own_numbers { result.has(number) }
 
