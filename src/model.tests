@@ -190,7 +190,7 @@ fn World.expect_outputs(self) {
   expect cards.map(sheet => sheet.heading)
     == @services().flat_map(((name, stops)) => List.filled((stops.size - 1).ceil_div(10), name))
 
-  var notes = List.filled(@size(), List<Text>())
+  var notes = List.filled(@size(), List<Text>()), shared_marks = List<Bool>()
   for (name, stops) in @services() {
     sheets = cards.filter(sheet => sheet.heading == name)
     rows = sequence.filter(row => row[0] == name)
@@ -208,6 +208,14 @@ fn World.expect_outputs(self) {
       }
     }
 
+    var listing = "Slip numbers for {name}\n"
+    for number in 1..=Set.of(slips).size {
+      entries = List.filled_by(slips.size, at => at).filter(at => slips[at] == number)
+      listing.add(" {"{number}".pad_start(2)}  {entries.map(at => "S{stops[at]}").join(", ")}\n")
+    }
+
+    expect saved("report.txt").contains("\n{listing}\n")
+
     // Each row names its stop and the slip to issue there, and only issued numbers are lit.
     for at, row in rows {
       stop = at / 2
@@ -215,6 +223,8 @@ fn World.expect_outputs(self) {
       expect row[1..5] == ["{stop + 1}", "S{stops[stop]}", slip, ["adult", "child"][at % 2]]
       for window, cell in row[5..] { expect cell.is_empty() != slips[..stop].has(window + 1) }
     }
+
+    shared_marks.extend(slips.map(slip => slips.count(each => each == slip) > 1))
 
     // The card has no other fares, and its stops are in the order of the route.
     cells = sheets.flat_map(sheet => sheet.rows[1..].flat_map(row => copy row[1..]))
@@ -227,6 +237,8 @@ fn World.expect_outputs(self) {
   }
 
   expect posters.map(poster => poster.notes) == notes
+  slip_tags = saved("driver-cards.html").split_text("<span class='slip")
+  expect slip_tags[1..].map(tag => tag.starts_with(" shared")) == shared_marks
 }
 
 // A refusal names more stops than there are windows, and no two of them may share. Returns the
@@ -254,6 +266,7 @@ fn World.build(self) -> Bool {
   result = run_command("build line.json out")
   @expect_anomalies(result.stdout)
   if result.exit_code == 0 {
+    expect saved("report.txt") == result.stdout
     @expect_outputs()
     return true
   }

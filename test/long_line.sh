@@ -25,3 +25,7 @@ grep -qF '300 stations, 89,700 journeys, 20 windows' report
 [ "$(grep -c '<section' fares/posters.html)" -eq 300 ]
 [ "$(wc -l < fares/board.csv)" -eq 1201 ]
 grep -q '^Up,300,S1,,adult,100\(,200\)\{19\}.$' fares/board.csv
+# Each service's card has 30 sheets, and the cheap journey is on the first one's last row.
+[ "$(grep -c '<section' fares/driver-cards.html)" -eq 60 ]
+[ "$(grep -o '<b>200</b><br>100<' fares/driver-cards.html | wc -l)" -eq 89698 ]
+grep -qF '<tr><th>S1</th><td><b>100</b><br>50</td><td><b>200</b>' fares/driver-cards.html
