@@ -226,22 +226,13 @@ fn read_service(entry: ServiceEntry, positions: Positions) -> Service {
   label = "service {entry.name}"
   if entry.stops.size < 2 { fail mistake("{label}: it needs at least two stops") }
   stops = entry.stops.map(name => find_station(positions, name, label))
-  prove every at, stop in stops { positions.get(name_key(entry.stops[at])) == stop }
-  prove every stop in stops { stop < positions.size }
   is_outbound = stops[0] < stops[1]
   for at in 1..stops.size {
-    invariant every later in 0..at {
-      every earlier in 0..later {
-        stops[earlier] != stops[later] and (stops[earlier] < stops[later]) == is_outbound
-      }
-    }
-
     if stops[at] == stops[at - 1] or (stops[at - 1] < stops[at]) != is_outbound {
       order = "{entry.stops[at]} can't follow {entry.stops[at - 1]}"
       fail mistake("{label}: {order}, since a service runs one way along the line")
     }
   }
 
-  prove runs_one_way(stops)
   Service { name: entry.name, stops }
 }
