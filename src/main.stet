@@ -14,8 +14,10 @@ import ./plan { Plan, is_plan_for, make_plan }
 import ./posters { posters_html }
 import ./report { journey_count, report }
 
-// The folder is only ever changed by `output.save`, which replaces it whole.
+// The folder is only ever changed by `output.save`, which replaces it whole, and only through
+// `save`, which requires a complete plan.
 claim never uses files except [files.read, output.save]
+claim never uses output.save except [save]
 
 // Makes the fare boards, posters and driver's cards for a numbered-ticket railway.
 data Options { command: Command }
@@ -67,7 +69,6 @@ fn save(source: Path, folder: Path, line: Line, plan: Plan) {
 }
 
 fn run(file: cli.File, folder: Path?) {
-  claim output.save.calls.size <= 1
   claim if folder is none { output.save never called }
 
   // A run that succeeds has printed the report, and saved the files if it was asked to.
@@ -90,6 +91,7 @@ fn run(file: cli.File, folder: Path?) {
 fn main() -> u8 {
   // No file, however damaged, makes it crash.
   claim never panics except [journey_count]
+  claim output.save.calls.size <= 1
 
   options = cli.read<Options>("fareboard") catch e { return cli.report(e) }
   match options.command {
