@@ -25,6 +25,7 @@
 ## Other rules
 - Each service numbers its own stops from 1, so a station's number can differ between services. The
   last stop issues no slip.
+- A window is dark until its number has been issued.
 - When there's a choice of who shares, the stops that are fewest stops apart do, and of those the
   ones latest on the route.
 - Under `nearest`, a tie rounds up. Where rounding up would pass the adult's fare, a child pays the
@@ -41,3 +42,4 @@
 - An unknown or repeated field in the file is refused. Only the first mistake is reported.
 - A line needs at least two stations and one service.
 - A driver's card has ten boarding stops to a sheet.
+- An output folder that's a symbolic link is refused.

@@ -42,22 +42,48 @@ output can't be written.
 | `services` | Each has a `name` and its `stops` in order. It runs one way, and may skip stations. |
 
 ## What's proved
-These hold for any line, once its file has been read:
-- A journey's fare is its special fare, or else its distance band's. A child pays the special fare
-  for children if there is one, or else the rounded half, and never more than an adult.
+These hold for any file that's accepted.
+
+**The line and its fares**
+- The line has the stations, bands, special fares, rounding, windows and services that were decoded
+  from the file. Its bands cover it, and each service runs one way between two or more of its
+  stations.
+- Every journey has a fare: its special fare, or else its distance band's. A child pays the special
+  fare for children if there is one, or else the rounded half, and never more than an adult.
+
+**Slips and the board**
 - Stations share a number only if their adult and child fares match at every stop after both.
-- Wherever a passenger boards and leaves, the display that's worked out for that stop has their own
-  fare in the window with their slip's number.
-- A service's numbers fit the board, and stations share only when every window is in use. A service
-  is refused only if it has more stations that can't share with each other than there are windows.
-- Every journey that costs more than a longer one from the same station is found, and no other.
+- A service's numbers count up from 1 and fit the board, and stations share only when every window
+  is in use.
+- Each service either gets one board or is refused. It's refused only if no numbering could fit, and
+  then more stops are found than there are windows, no two of which can share.
+- Wherever a passenger boards and leaves, the window with their slip's number shows their own fare.
+  A window is dark until its number has been issued.
+
+**What's shown**
+- For every journey on every service, the board's row, the station's poster and the driver's card
+  hold the same fare, and the same slip number. That covers every sheet of a card. The proof stops
+  at the cells of each row, poster and sheet, before they're written as CSV or HTML.
+- Every journey that costs more than a longer one from the same station is found once, beside the
+  cheapest longer one, and no other is. The proof stops at the list that the report is written from.
+
+**The program**
+- Nothing is saved unless every service has a board. The only way that a run changes any file is by
+  one call to Stet's library to replace a whole folder.
+- No file, however damaged, makes it crash, short of running out of memory or having three billion
+  stations. Working out the slips, the boards and the dearer journeys always finishes.
 
 ## What's only tested
-- Reading the file, and refusing mistakes in it.
-- Turning those results into CSV, posters, cards and the report. So that all of them show the same
-  fare is tested: generated lines are built, and every journey in the files is compared with a
-  separate model.
-- That a kill, a power cut, a failing disk or a second build never leaves old and new files mixed.
-- That the program doesn't crash, on damaged files and on a line of 300 stations.
+- Decoding the JSON, which spellings count as the same name, that a valid file is accepted, and
+  what's said about a mistake.
+- Writing every row, poster and sheet as CSV or HTML, and writing the report. Generated lines of up
+  to 24 stations, whose cards take up to three sheets, are built. Then every journey in the four
+  files is read back and compared with a separate model.
+- That a board of the size that a refusal asks for is enough.
+- Which stations share when there's a choice. Two of its steps are proved to prefer the nearest, but
+  the choice as a whole isn't.
+- That a kill, a power cut, a failing disk or a second build never leaves old and new files mixed,
+  and that a folder with anything else in it is left alone.
+- The exit codes, and a build of a line of 300 stations.
 
 The pages' text is tested, but their layout hasn't been seen in a browser, so check a print preview.

@@ -39,6 +39,10 @@ diff "$examples/yamabuki-report.txt" fares/report.txt
 expect_exit 3 "$PROGRAM" build line.json .
 expect_text err 'it also holds'
 
+ln -s fares link
+expect_exit 3 "$PROGRAM" build line.json link
+expect_text err "it's a link"
+
 expect_exit 2 "$PROGRAM" check missing
 expect_text err 'no such file or folder'
 
