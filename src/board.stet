@@ -2,7 +2,7 @@
 import csv
 import ./fares { Fare, Passenger }
 import ./line { Line, Service }
-import ./slips { fits_board, is_safe, shares_only_when_full }
+import ./slips { counts_up_from_one, fits_board, is_safe, shares_only_when_full }
 
 // One entry for each window in use, from number 1. It's dark until its number has been issued.
 pub type Display = List<Fare?>
@@ -43,6 +43,7 @@ pub spec fn is_right(board: Board, line: Line) -> Bool {
   line.services.has(board.service)
     and fits_board(line, board.service, board.numbers)
     and shares_only_when_full(line, board.numbers)
+    and counts_up_from_one(board.numbers)
     and board.displays.size == board.service.stops.size
     and every exit, display in board.displays {
       shows_own_fares(display, line, board.service, board.numbers, exit)

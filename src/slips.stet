@@ -39,7 +39,7 @@ pub spec fn shares_only_when_full(line: Line, numbers: [Int]) -> Bool {
 }
 
 // A number is first issued only after the one below it has been.
-spec fn counts_up_from_one(numbers: [Int]) -> Bool {
+pub spec fn counts_up_from_one(numbers: [Int]) -> Bool {
   every stop, number in numbers { number == 1 or numbers[..stop].has(number - 1) }
 }
 
