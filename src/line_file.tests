@@ -32,6 +32,28 @@ test "names match whatever their width or case" {
   expect mistake_with(`"name": "C"`, `"name": "ｶﾞ"`) == "two stations are called ｶﾞ"
 }
 
+test "two names that are printed alike are refused" {
+  expect mistake_with("Down", "Up\u{200b}") == "two services are called Up\u{200b}"
+  expect mistake_with(`"C"`, "\"ガ\u{200b}\"") == "two stations are called ガ\u{200b}"
+
+  // A browser prints a run of spaces as one.
+  spaced = valid.replace("Up", "Local down").replace("Down", "Local  down")
+  expect parse(spaced) fails Mistake { message: "two services are called Local  down" }
+}
+
+test "a station is found even if its name was typed with a variation selector" {
+  line = parse(valid.replace("ガ", "葛城").replace(`"name": "葛城"`, "\"name\": \"葛\u{e0100}城\""))
+  expect line.services[0].stops == [2, 1, 0]
+
+  // The company's own form of the character is the one to print.
+  expect line.stations[1].name == "葛\u{e0100}城"
+}
+
+test "a name with nothing to see is blank" {
+  expect mistake_with("Down", "\u{200b}")
+    == `line 6: "services[1].name": must be one line of text, and not blank`
+}
+
 test "a value of the wrong kind is refused with its place" {
   expect mistake_with("180", "180.5") == `line 3: "bands[0].yen": must be a whole number`
   expect mistake_with("180", "-1") == `line 3: "bands[0].yen": can't be negative`
