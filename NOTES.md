@@ -37,8 +37,10 @@
   no one service joins them.
 - Adult and child fares are checked against longer journeys separately. Each is reported once,
   beside the cheapest longer journey. A journey of equal length isn't longer.
-- Names match whatever their case, their width (ｶﾞ and ガ) or the spaces around them. No two
-  stations, and no two services, may have the same name.
+- Names match whatever their case, their width (ｶﾞ and ガ), the spaces around them or the number of
+  spaces between two words. Invisible characters, such as a zero-width space or a variation
+  selector, don't count, though a station's name is printed as its own entry has it. No name may be
+  blank, and no two stations, or two services, may have the same name.
 - An unknown or repeated field in the file is refused. Only the first mistake is reported.
 - A line needs at least two stations and one service.
 - A driver's card has ten boarding stops to a sheet.

@@ -30,11 +30,15 @@ data ServiceEntry { name: Name, stops: List<Name> }
 type Positions = Map<Text, Size>
 
 fn is_name(text: Str) -> Bool {
-  not unicode.trim(text).is_empty() and not text.chars.any(char => char.is_unsafe_to_print())
+  not name_key(text).is_empty() and not text.chars.any(char => char.is_unsafe_to_print())
 }
 
-// Full-width and half-width spellings of a name are the same name to a passenger.
-fn name_key(name: Str) -> Text { unicode.name_key(unicode.nfkc(name)) }
+// Full-width and half-width spellings of a name are the same name to a passenger, who also can't
+// see an invisible character, or how many spaces are between two words.
+fn name_key(name: Str) -> Text {
+  visible = unicode.split_where(name, char => unicode.is_default_ignorable(char)).join("")
+  unicode.name_key(unicode.words(unicode.nfkc(visible)).join(" "))
+}
 
 fn mistake(take message: Text) -> Mistake { Mistake { message } }
 
