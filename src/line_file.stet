@@ -51,12 +51,14 @@ pub fn parse(source: [u8]) -> Line {
 // The line is the one that the company described: nothing is dropped, added or mixed up.
 fn line_from(file: LineFile) -> Line {
   claim if succeeds {
-    result.bands == file.bands
+    result.name == file.name
+      and result.bands == file.bands
       and result.child_rounding == file.child_rounding
       and result.windows == file.windows
       and result.stations.size == file.stations.size
       and every at, station in result.stations {
-        station.name == file.stations[at].name and station.km == file.stations[at].km
+        entry = file.stations[at]
+        station.name == entry.name and station.romaji == entry.romaji and station.km == entry.km
       }
   }
 
@@ -67,6 +69,11 @@ fn line_from(file: LineFile) -> Line {
         and service.stops.size == entry.stops.size
         and every step, stop in service.stops { is_called(result, stop, entry.stops[step]) }
     }
+  }
+
+  // A passenger finds a fare by its station's name, and a slip by its service's.
+  claim if succeeds {
+    stations_differ(result.stations) and services_differ(result.services)
   }
 
   // Each special fare is under the key that `Line.fare` looks for, whichever station is named
@@ -103,6 +110,22 @@ spec fn is_called(line: Line, station: Size, name: Str) -> Bool {
   station < line.stations.size and name_key(line.stations[station].name) == name_key(name)
 }
 
+spec fn stations_differ(stations: [Station]) -> Bool {
+  every later in 0..stations.size {
+    every earlier in 0..later {
+      name_key(stations[earlier].name) != name_key(stations[later].name)
+    }
+  }
+}
+
+spec fn services_differ(services: [Service]) -> Bool {
+  every later in 0..services.size {
+    every earlier in 0..later {
+      name_key(services[earlier].name) != name_key(services[later].name)
+    }
+  }
+}
+
 // Syntax errors and unknown names already give their line, and the other errors don't.
 fn with_line_number(problem: json.Error, text: Str) -> Text {
   message = "{problem}"
@@ -112,7 +135,7 @@ fn with_line_number(problem: json.Error, text: Str) -> Text {
 }
 
 fn index_stations(stations: [Station]) -> Positions {
-  claim if succeeds { is_in_order(stations) }
+  claim if succeeds { is_in_order(stations) and stations_differ(stations) }
   claim if succeeds {
     result.size == stations.size
       and every key, at in result { at < stations.size and name_key(stations[at].name) == key }
@@ -211,6 +234,8 @@ fn read_services(entries: [ServiceEntry], positions: Positions) -> List<Service>
     result.size == entries.size >= 1
       and every at, service in result { is_service(service, entries[at], positions) }
   }
+
+  claim if succeeds { services_differ(result) }
 
   if entries.is_empty() { fail mistake("a line needs at least one service") }
   var services = List<Service>(), names = Set<Text>()

@@ -27,6 +27,7 @@ test "a valid file becomes a line" {
   expect line.special_fares == Map.of_pairs([((0, 2), SpecialFare { adult: 200, child: 50 })])
   expect line.services.map(service => service.stops) == [[2, 1, 0], [0, 2]]
   expect parse("\u{feff}{valid}") == line
+  expect parse(valid.replace("2.5", `2.5, "romaji": "Ga"`)).stations[1].romaji == "Ga"
 }
 
 test "names match whatever their width or case" {
