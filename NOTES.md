@@ -1,6 +1,11 @@
 # Notes
 
 ## Open questions about the spec
+- **May a build delete a file that's saved into the output folder while it runs?** Today it can, and
+  it still exits with 0. It looks for other files first, and then writes the new folder and replaces
+  the old one, which takes a few milliseconds on a local disk. Keeping such a file has a price.
+  Either the program is allowed to write beside the folder too, so that it can swap the folders
+  itself, or it removes only its own four files first, so that a crash can lose some of them.
 - **Do child fares have to match too before stations share a number?** Taken as yes, since a child
   pays by the same slip. A special child fare can therefore cost a window.
 - **What if a board is too small even with all the sharing that's allowed?** Nothing is written, and
@@ -26,8 +31,9 @@
 - Each service numbers its own stops from 1, so a station's number can differ between services. The
   last stop issues no slip.
 - A window is dark until its number has been issued.
-- When there's a choice of who shares, the stops that are fewest stops apart do, and of those the
-  ones latest on the route.
+- When there's a choice of who shares, each stop is paired with the nearest earlier one that it
+  matches. The closest pairs share first, and of those the ones latest on the route. Pairs can
+  chain, so on a flat fare with two windows, four boarding stops get 1, 2, 2, 2.
 - Under `nearest`, a tie rounds up. Where rounding up would pass the adult's fare, a child pays the
   adult's fare.
 - A special fare applies even if it's dearer than the band's, and only to that pair of stations. One
@@ -44,4 +50,6 @@
 - An unknown or repeated field in the file is refused. Only the first mistake is reported.
 - A line needs at least two stations and one service.
 - A driver's card has ten boarding stops to a sheet.
-- An output folder that's a symbolic link is refused.
+- An output folder that's a symbolic link, or that the command is run from, is refused.
+- A build doesn't keep the files' permissions, and the folder's are cut down by the umask. So a
+  folder that a group could write to may end up writable only by its owner.

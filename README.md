@@ -22,7 +22,9 @@ journey that costs more than a longer one from the same station. `build` also wr
 | report.txt | The report. |
 
 The folder's parent has to exist. A later build replaces the whole folder in one step, so it refuses
-a folder that holds anything but those four files.
+a folder that holds anything but those four files. It goes by their names, so any edits to them are
+lost. Don't save anything there while a build is running, since that can be deleted with the old
+folder.
 
 The exit code is 0 if the line can be used, even if fares were reported. It's 1 for a mistake in the
 file or too few windows, 2 for a wrong command line or a file that can't be read, and 3 if the
@@ -47,7 +49,7 @@ These hold for any file that's accepted.
 **The line and its fares**
 - The line has the stations, bands, special fares, rounding, windows and services that were decoded
   from the file. Its bands cover it, and each service runs one way between two or more of its
-  stations.
+  stations. No two stations, and no two services, have the same name.
 - Every journey has a fare: its special fare, or else its distance band's. A child pays the special
   fare for children if there is one, or else the rounded half, and never more than an adult.
 
@@ -83,7 +85,8 @@ These hold for any file that's accepted.
 - Which stations share when there's a choice. Two of its steps are proved to prefer the nearest, but
   the choice as a whole isn't.
 - That a kill, a power cut, a failing disk or a second build never leaves old and new files mixed,
-  and that a folder with anything else in it is left alone.
+  and that a folder with anything else in it when the build starts is left alone.
 - The exit codes, and a build of a line of 300 stations.
 
 The pages' text is tested, but their layout hasn't been seen in a browser, so check a print preview.
+Look in particular for a poster whose slip numbers run on to a page that doesn't name the station.
