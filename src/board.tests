@@ -1,9 +1,9 @@
 import ./line { SpecialFare }
-import ./sample_lines { line_with }
+import ./sample_lines { line_with, set_special_fare }
 
 test "a shared window shows the earlier station's fare until the later one is passed" {
   var line = line_with(km: [0, 1, 2, 5], bands: [(2, 180), (5, 230)])
-  line.special_fares[(0, 1)] = SpecialFare { adult: 100 }
+  set_special_fare(edit line, 0, 1, SpecialFare { adult: 100 })
   board = Board.new(line, line.services[0], [1, 1, 2])
   expect board.displays.map(display => display.map(window => window_text(window, :adult)))
     == [["", ""], ["100", ""], ["180", ""], ["230", "230"]]

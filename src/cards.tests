@@ -1,7 +1,7 @@
 import ./line { SpecialFare }
 import ./plan { make_plan }
 import ./read_back { Page, read_pages }
-import ./sample_lines { evenly_spaced, line_with }
+import ./sample_lines { evenly_spaced, line_with, set_special_fare }
 
 fn printed(line: Line) -> Text { cards_html(line, make_plan(line).boards) }
 
@@ -32,10 +32,10 @@ test "each further sheet has its own stops' slips and fares" {
   var line = line_with(km: evenly_spaced(23), bands: [(99, 180)], windows: 22)
   for to in 0..23 {
     for from in 0..to {
-      line.special_fares[(from, to)] = SpecialFare {
+      set_special_fare(edit line, from, to, SpecialFare {
         adult: 1000 * to + from,
         child: 25 * to + from,
-      }
+      })
     }
   }
 

@@ -10,6 +10,13 @@ pub type Km = Distance where it >= 0, "can't be negative"
 pub data Fare { adult: Yen, child: Yen }
 pub type Passenger = adult | child
 
+// The fare of every journey, as `table[from][to]`.
+pub type FareTable = List<List<Fare>>
+
+pub spec fn is_square(table: [List<Fare>], size: Int) -> Bool {
+  table.size == size and every row in table { row.size == size }
+}
+
 pub fn Fare.paid_by(self, passenger: Passenger) -> Yen {
   claim result == if passenger is :child { @child } else { @adult }
 

@@ -1,6 +1,6 @@
 // The railway, and the fare of every journey on it. Everything that shows a fare gets it from
 // `Line.fare`. Stations are identified by their positions in `Line.stations`.
-import ./fares { Band, ChildRounding, Fare, Km, Yen, band_fare }
+import ./fares { Band, ChildRounding, Fare, FareTable, Km, Yen, band_fare, is_square }
 
 pub data Station { name: Text, romaji: Text? = none, km: Km }
 
@@ -15,13 +15,16 @@ pub type Line {
   pub name: Text,
   pub readonly stations: List<Station>,
   pub readonly bands: List<Band>,
-  pub special_fares: Map<(Size, Size), SpecialFare>,  // keyed by `station_pair`
-  pub child_rounding: ChildRounding,
+  pub readonly special_fares: Map<(Size, Size), SpecialFare>,  // keyed by `station_pair`
+  pub readonly child_rounding: ChildRounding,
   pub windows: WindowCount,
   pub readonly services: List<Service>,
+  ungrouped_fares: FareTable,
 }
   claim is_in_order(@stations) and covers(@bands, @stations)
   claim @services.size >= 1 and every service in @services { can_run(service, @stations.size) }
+  claim is_square(@ungrouped_fares, @stations.size)
+  claim @ungrouped_fares == price_journeys(@stations, @bands, @special_fares, @child_rounding)
 
 // There are two or more stations, and each is further along the line than those before it.
 pub spec fn is_in_order(stations: [Station]) -> Bool {
@@ -70,7 +73,28 @@ pub fn Line.new(
   proved require services.size >= 1
   proved require every service in services { can_run(service, stations.size) }
 
-  Line { name, stations, bands, special_fares, child_rounding, windows, services }
+  ungrouped_fares = price_journeys(stations, bands, special_fares, child_rounding)
+  Line { name, stations, bands, special_fares, child_rounding, windows, services, ungrouped_fares }
+}
+
+fn price_journeys(
+  stations: [Station],
+  bands: [Band],
+  special_fares: Map<(Size, Size), SpecialFare>,
+  child_rounding: ChildRounding,
+) -> FareTable {
+  proved require is_in_order(stations) and covers(bands, stations)
+
+  List.filled_by(stations.size, from => List.filled_by(stations.size, to => {
+    if special_fares.get(station_pair(from, to)) is some(special) {
+      child = special.child else child_rounding.child_fare(special.adult)
+      return Fare { adult: special.adult, child }
+    }
+
+    km = (stations[to].km - stations[from].km).abs()
+    adult = band_fare(bands, km) else panic("the bands cover the whole line")
+    Fare { adult, child: child_rounding.child_fare(adult) }
+  }))
 }
 
 // A special fare applies in both directions, so its key has the lower position first.
@@ -101,11 +125,5 @@ pub fn Line.fare(self, from: Size, to: Size) -> Fare {
 
   claim result.child <= result.adult
 
-  if @special_fares.get(station_pair(from, to)) is some(special) {
-    child = special.child else @child_rounding.child_fare(special.adult)
-    return Fare { adult: special.adult, child }
-  }
-
-  adult = band_fare(@bands, @distance(from, to)) else panic("the bands cover the whole line")
-  Fare { adult, child: @child_rounding.child_fare(adult) }
+  @ungrouped_fares[from][to]
 }

@@ -1,4 +1,4 @@
-import ./sample_lines { line_with }
+import ./sample_lines { line_with, set_special_fare }
 
 test "a journey is priced by its distance, in either direction" {
   line = line_with(km: [0.1, 3.1, 6.2], bands: [(3, 180), (10, 230)])
@@ -10,8 +10,8 @@ test "a journey is priced by its distance, in either direction" {
 
 test "a special fare replaces the band's in both directions, for that pair only" {
   var line = line_with(km: [0, 1, 2], bands: [(3, 180)])
-  line.special_fares[(0, 1)] = SpecialFare { adult: 250 }
-  line.special_fares[(1, 2)] = SpecialFare { adult: 100, child: 0 }
+  set_special_fare(edit line, 0, 1, SpecialFare { adult: 250 })
+  set_special_fare(edit line, 1, 2, SpecialFare { adult: 100, child: 0 })
   expect line.fare(0, 1) == Fare { adult: 250, child: 130 }
   expect line.fare(1, 0) == Fare { adult: 250, child: 130 }
   expect line.fare(2, 1) == Fare { adult: 100, child: 0 }

@@ -1,6 +1,6 @@
 // Small lines for the other tests to use.
 import ./fares { Band, ChildRounding, Distance, Km, Yen }
-import ./line { Line, Service, Station, WindowCount }
+import ./line { Line, Service, SpecialFare, Station, WindowCount, station_pair }
 
 // The stations are called A, B, C and so on. One service stops at them all, and a child's fare is
 // rounded up to 10 yen.
@@ -28,6 +28,15 @@ pub fn with_station(line: Line, at: Size, station: Station) -> Line {
   stations[at] = station
   Line(
     line.name, stations, line.bands, line.special_fares, line.child_rounding, line.windows,
+    line.services,
+  )
+}
+
+pub fn set_special_fare(edit line: Line, from: Size, to: Size, fare: SpecialFare) {
+  var special_fares = line.special_fares
+  special_fares[station_pair(from, to)] = fare
+  line = Line(
+    line.name, line.stations, line.bands, special_fares, line.child_rounding, line.windows,
     line.services,
   )
 }
