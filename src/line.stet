@@ -1,6 +1,7 @@
 // The railway, and the fare of every journey on it. Everything that shows a fare gets it from
 // `Line.fare`. Stations are identified by their positions in `Line.stations`.
 import ./fares { Band, ChildRounding, Fare, FareTable, Km, Yen, band_fare, is_square }
+import ./groups { group_fares }
 
 pub data Station { name: Text, romaji: Text? = none, km: Km }
 
@@ -19,12 +20,16 @@ pub type Line {
   pub readonly child_rounding: ChildRounding,
   pub windows: WindowCount,
   pub readonly services: List<Service>,
+  pub readonly joins: List<Bool>,  // the fare groups, as ./groups describes
   ungrouped_fares: FareTable,
+  grouped_fares: FareTable,
 }
   claim is_in_order(@stations) and covers(@bands, @stations)
   claim @services.size >= 1 and every service in @services { can_run(service, @stations.size) }
-  claim is_square(@ungrouped_fares, @stations.size)
+  claim @joins.size == @stations.size - 1
+  claim is_square(@ungrouped_fares, @stations.size) and is_square(@grouped_fares, @stations.size)
   claim @ungrouped_fares == price_journeys(@stations, @bands, @special_fares, @child_rounding)
+  claim @grouped_fares == group_fares(@ungrouped_fares, @joins)
 
 // There are two or more stations, and each is further along the line than those before it.
 pub spec fn is_in_order(stations: [Station]) -> Bool {
@@ -68,13 +73,36 @@ pub fn Line.new(
   child_rounding: ChildRounding,
   windows: WindowCount,
   take services: List<Service>,
+  take joins: List<Bool>,
 ) -> Line {
   proved require is_in_order(stations) and covers(bands, stations)
-  proved require services.size >= 1
+  proved require services.size >= 1 and joins.size == stations.size - 1
   proved require every service in services { can_run(service, stations.size) }
 
   ungrouped_fares = price_journeys(stations, bands, special_fares, child_rounding)
-  Line { name, stations, bands, special_fares, child_rounding, windows, services, ungrouped_fares }
+  grouped_fares = group_fares(ungrouped_fares, joins)
+  Line {
+    name,
+    stations,
+    bands,
+    special_fares,
+    child_rounding,
+    windows,
+    services,
+    joins,
+    ungrouped_fares,
+    grouped_fares,
+  }
+}
+
+// The same line, with the stations on each side of `place` in one group, or in two.
+pub fn Line.with_join(self, place: Size, is_joined: Bool) -> Line {
+  require place < @joins.size
+
+  var joins = @joins
+  joins[place] = is_joined
+  grouped_fares = group_fares(@ungrouped_fares, joins)
+  Line { ..self, joins, grouped_fares }
 }
 
 fn price_journeys(
@@ -111,7 +139,8 @@ pub fn Line.distance(self, from: Size, to: Size) -> Km {
   (@stations[to].km - @stations[from].km).abs()
 }
 
-pub fn Line.fare(self, from: Size, to: Size) -> Fare {
+// What the journey would cost if there were no groups.
+pub fn Line.ungrouped_fare(self, from: Size, to: Size) -> Fare {
   require from < @stations.size, to < @stations.size
 
   // Every journey has a fare.
@@ -126,4 +155,12 @@ pub fn Line.fare(self, from: Size, to: Size) -> Fare {
   claim result.child <= result.adult
 
   @ungrouped_fares[from][to]
+}
+
+pub fn Line.fare(self, from: Size, to: Size) -> Fare {
+  require from < @stations.size, to < @stations.size
+  claim never panics
+  claim result.child <= result.adult
+
+  @grouped_fares[from][to]
 }

@@ -103,6 +103,7 @@ fn line_from(file: LineFile) -> Line {
     child_rounding: file.child_rounding,
     windows: file.windows,
     services: read_services(file.services, positions),
+    joins: List.filled(stations.size - 1, false),
   )
 }
 

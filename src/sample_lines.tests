@@ -19,6 +19,7 @@ pub fn line_with(
     windows: windows,
     services: [Service { name: "Local", stops: List.filled_by(km.size, at => at) }]
       + other_services,
+    joins: List.filled(km.size - 1, false),
   )
 }
 
@@ -28,7 +29,7 @@ pub fn with_station(line: Line, at: Size, station: Station) -> Line {
   stations[at] = station
   Line(
     line.name, stations, line.bands, line.special_fares, line.child_rounding, line.windows,
-    line.services,
+    line.services, line.joins,
   )
 }
 
@@ -37,7 +38,7 @@ pub fn set_special_fare(edit line: Line, from: Size, to: Size, fare: SpecialFare
   special_fares[station_pair(from, to)] = fare
   line = Line(
     line.name, line.stations, line.bands, special_fares, line.child_rounding, line.windows,
-    line.services,
+    line.services, line.joins,
   )
 }
 
