@@ -18,12 +18,14 @@ data LineFile is Json {
   stations: List<StationEntry>,
   bands: List<Band>,
   special_fares: List<SpecialEntry> = [],
+  fare_groups: List<GroupEntry> = [],
   child_rounding: ChildRounding,
   services: List<ServiceEntry>,
 }
 
 data StationEntry { name: Name, romaji: Name?, km: Km }
 data SpecialEntry { between: (Name, Name), yen: Yen, child_yen: Yen? }
+data GroupEntry { from: Name, to: Name }
 data ServiceEntry { name: Name, stops: List<Name> }
 
 // Each station's position on the line, by the `name_key` of its name.
@@ -103,7 +105,7 @@ fn line_from(file: LineFile) -> Line {
     child_rounding: file.child_rounding,
     windows: file.windows,
     services: read_services(file.services, positions),
-    joins: List.filled(stations.size - 1, false),
+    joins: read_groups(file.fare_groups, positions),
   )
 }
 
@@ -220,6 +222,30 @@ fn read_special_fares(
   }
 
   special_fares
+}
+
+fn read_groups(entries: [GroupEntry], positions: Positions) -> List<Bool> {
+  proved require positions.size >= 1 and every _, at in positions { at < positions.size }
+
+  var joins = List.filled(positions.size - 1, false)
+  for entry in entries {
+    label = "fare group from {entry.from} to {entry.to}"
+    (first, last) = station_pair(
+      find_station(positions, entry.from, label),
+      find_station(positions, entry.to, label),
+    )
+
+    if first == last { fail mistake("{label}: it needs at least two stations") }
+
+    // A station that's in another group is joined to the one before it, or the one after.
+    if joins[max(first - 1, 0)..min(last + 1, joins.size)].has(true) {
+      fail mistake("{label}: it overlaps another, and a station can only be in one")
+    }
+
+    for place in first..last { joins[place] = true }
+  }
+
+  joins
 }
 
 spec fn is_service(service: Service, entry: ServiceEntry, positions: Positions) -> Bool {

@@ -161,6 +161,35 @@ test "a special fare has to be the only one between two stations" {
     == "special fare between C and A: a child would pay more than an adult"
 }
 
+fn with_groups(groups: [(Str, Str)]) -> Text {
+  entries = groups.map(((from, to)) => "\{\"from\": \"{from}\", \"to\": \"{to}\"}")
+  valid
+    .replace(`"km": 7}`, `"km": 5}, {"name": "D", "km": 6}, {"name": "E", "km": 7}`)
+    .replace(`"windows"`, "\"fare_groups\": [{entries.join(", ")}], \"windows\"")
+}
+
+test "a fare group is two stations, in either order, and all between" {
+  expect parse(with_groups([])).joins == [false, false, false, false]
+  expect parse(with_groups([("d", "ｶﾞ")])).joins == [false, true, true, false]
+  expect parse(with_groups([("C", "E"), ("A", "ガ")])).joins == [true, false, true, true]
+}
+
+test "a fare group needs two known stations" {
+  expect outcome(with_groups([("A", "X")])) == "fare group from A to X: there's no station called X"
+  expect outcome(with_groups([("C", "ｃ")]))
+    == "fare group from C to ｃ: it needs at least two stations"
+}
+
+test "two fare groups are refused exactly when they share a station" {
+  names = ["A", "ガ", "C", "D", "E"]
+  (a, b, c, d) = (each(0..5), each(0..5), each(0..5), each(0..5))
+  if a == b or c == d { return }
+  are_apart = max(a, b) < min(c, d) or max(c, d) < min(a, b)
+  overlap = "it overlaps another, and a station can only be in one"
+  expect outcome(with_groups([(names[a], names[b]), (names[c], names[d])]))
+    == if are_apart { "accepted" } else { "fare group from {names[c]} to {names[d]}: {overlap}" }
+}
+
 test "a service has to run one way between known stations" {
   expect mistake_without("services") == "a line needs at least one service"
   expect mistake_with("Down", "UP") == "two services are called UP"

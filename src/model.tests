@@ -1,5 +1,6 @@
 // Builds generated lines with the real main, reads the saved files back, and compares them with a
-// slow model of SPEC.md. The model calls none of the program's code.
+// slow model of SPEC.md and NOTES.md. The model calls none of the program's code.
+import arrays
 import csv
 import server/scenarios { read_file, run_command, write_file }
 import ./main
@@ -17,7 +18,15 @@ const units = [1, 5, 10, 200]
 data Stop { half_km_from_last: Few, is_skipped: Bool }
 data Special { one: FarPlace, other: FarPlace, price: Few, child_quarters: Few? }
 data Tariff { band_prices: [Few; 8], way: Way, unit: Few }
-data World { stops: List<Stop>, specials: List<Special>, tariff: Tariff, windows: Int }
+data Span { first: Int, last: Int }
+
+data World {
+  stops: List<Stop>,
+  specials: List<Special>,
+  tariff: Tariff,
+  windows: Int,
+  groups: List<Span> = [],  // in line order
+}
 
 fn World.size(self) -> Int { @stops.size }
 
@@ -70,9 +79,13 @@ fn World.file(self) -> Text {
     "\{\"name\": \"{name}\", \"stops\": [{stops.map(at => "\"S{at}\"").join(",")}]}"
   })
 
+  // The file names the groups, and the ends of each, against the line's order.
+  spans = @groups.reversed().map(span => "\{\"from\": \"S{span.last}\", \"to\": \"S{span.first}\"}")
+  groups = if spans.is_empty() { "" } else { "\"fare_groups\": [{spans.join(",")}]," }
+
   """
     \{"name": "Model", "windows": {@windows}, "stations": [{stations.join(",")}],
-    "bands": [{bands.join(",")}], "special_fares": [{specials.join(",")}],
+    "bands": [{bands.join(",")}], "special_fares": [{specials.join(",")}], {groups}
     "child_rounding": \{"round": "{@tariff.way.name}", "to_yen": {units[@tariff.unit]}},
     "services": [{services.join(",")}]}
     """
@@ -90,7 +103,7 @@ fn World.half(self, adult: Int) -> Int {
 }
 
 // The adult's fare and then the child's.
-fn World.fares(self, from: Int, to: Int) -> [Int; 2] {
+fn World.ungrouped_fares(self, from: Int, to: Int) -> [Int; 2] {
   if @valid_specials().first_where(special => special.joins(from, to)) is some(special) {
     return [prices[special.price], special.child() else @half(prices[special.price])]
   }
@@ -98,6 +111,22 @@ fn World.fares(self, from: Int, to: Int) -> [Int; 2] {
   length = @length(from, to)
   adult = prices[@tariff.band_prices[band_ends_in_km.count(end => 10 * end < length)]]
   [adult, @half(adult)]
+}
+
+fn World.group_of(self, at: Int) -> Span {
+  @groups.first_where(span => span.first <= at <= span.last) else Span { first: at, last: at }
+}
+
+fn World.fares(self, from: Int, to: Int) -> [Int; 2] {
+  (origin, destination) = (@group_of(from), @group_of(to))
+  var choices = List<[Int; 2]>()
+  for one in origin.first..=origin.last {
+    for other in destination.first..=destination.last {
+      if one != other { choices.push(@ungrouped_fares(one, other)) }
+    }
+  }
+
+  arrays.map([0, 1], who => choices.map(fares => fares[who]).min() else panic("no journey"))
 }
 
 fn World.may_share(self, stops: [Int], a: Int, b: Int) -> Bool {
@@ -283,6 +312,32 @@ fn World.build(self) -> Bool {
   false
 }
 
+fn short_line(stops: [Stop], specials: [Special?], tariff: Tariff, windows: Int) -> World {
+  World {
+    stops,
+    specials: specials
+      .filter_map(drawn => drawn)
+      .map(drawn => Special { ..drawn, one: drawn.one % 8, other: drawn.other % 8 }),
+    tariff,
+    windows,
+  }
+}
+
+// Adds each drawn group that's on the line and shares no station with an earlier one.
+fn World.with_groups(self, drawn: [(Place, Few)]) -> World {
+  var groups = List<Span>()
+  for (first, more) in drawn {
+    last = min(first + 1 + more, @size() - 1)
+    if first < last and groups.all(span => span.last < first or last < span.first) {
+      groups.push(Span { first, last })
+    }
+  }
+
+  World { ..self, groups: groups.sorted_by(span => span.first) }
+}
+
+fn World.fits(self) -> Bool { @services().all(((_, route)) => @can_number(route, [])) }
+
 test "the board, the posters, the cards and the report agree with the model" (
   stops: [Stop; 8],
   missing_stations: Place,
@@ -290,17 +345,24 @@ test "the board, the posters, the cards and the report agree with the model" (
   tariff: Tariff,
   extra_windows: Place,
 ) with scenarios {
-  world = World {
-    stops: copy stops[..max(2, 8 - missing_stations)],
-    specials: specials
-      .filter_map(drawn => drawn)
-      .map(drawn => Special { ..drawn, one: drawn.one % 8, other: drawn.other % 8 }),
-    tariff,
-    windows: 1 + extra_windows,
-  }
-
+  world = short_line(stops[..max(2, 8 - missing_stations)], specials, tariff, 1 + extra_windows)
   scenarios.run(main.main, autostart: false, files: [("line.json", world.file())], () => {
-    expect world.build() == world.services().all(((_, route)) => world.can_number(route, []))
+    expect world.build() == world.fits()
+  })
+}
+
+test "so do those of a line with fare groups" (
+  stops: [Stop; 8],
+  missing_stations: Few,
+  specials: [Special?; 6],
+  tariff: Tariff,
+  extra_windows: Few,
+  groups: [(Place, Few); 3],
+) with scenarios {
+  plain = short_line(stops[..8 - missing_stations], specials, tariff, 1 + extra_windows)
+  world = plain.with_groups(groups)
+  scenarios.run(main.main, autostart: false, files: [("line.json", world.file())], () => {
+    expect world.build() == world.fits()
   })
 }
 
