@@ -35,7 +35,7 @@ pub type RoundingUnit = Int where it >= 1, "must be at least 1 yen"
 // How half of an adult's fare is rounded to a multiple of `to_yen`.
 pub data ChildRounding is Json { round: Rounding, to_yen: RoundingUnit }
 
-pub fn yen_text(yen: Yen) -> Text { "¥{yen.with_commas()}" }
+pub fn yen_text(yen: i128) -> Text { "¥{yen.text().with_commas()}" }
 
 // Writes at least one decimal place, as railways do, and any others that aren't zero.
 pub fn km_text(km: Distance) -> Text { km.text().trim_suffix("0").trim_suffix("0") }

@@ -15,6 +15,16 @@ fn group_of(joins: [Bool], station: Size) -> Group {
   Group { first, last }
 }
 
+// The groups of two or more stations, in line order.
+pub fn list_groups(joins: [Bool]) -> List<Group> {
+  var groups = List<Group>()
+  for place, is_joined in joins {
+    if is_joined and (place == 0 or not joins[place - 1]) { groups.push(group_of(joins, place)) }
+  }
+
+  groups
+}
+
 // Each journey costs the lowest ungrouped fare between its two stations' groups.
 pub fn group_fares(ungrouped: FareTable, joins: [Bool]) -> FareTable {
   proved require is_square(ungrouped, joins.size + 1)

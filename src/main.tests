@@ -78,6 +78,20 @@ test "the longest distance and the largest fare are written exactly" with scenar
   })
 }
 
+test "a total cut that's larger than any fare can be is written exactly" with scenarios {
+  with_tool(() => {
+    grouped =
+      example_with(`"windows"`, `"fare_groups": [{"from": "山吹", "to": "奥山温泉"}], "windows"`)
+    dear = """
+      "special_fares": [\{"between": ["山吹", "桜田"], "yen": {Int.max_value()}},
+      \{"between": ["山吹", "川原"], "yen": {Int.max_value()}},
+      """
+    write_file("dear.json", grouped.replace(`"special_fares": [`, dear))
+    expect run_command("check dear.json").stdout
+      .contains("groups: ¥18,446,744,073,709,561,344 in all\n")
+  })
+}
+
 test "nothing is written while a service doesn't fit" with scenarios {
   with_tool(() => {
     write_file("small.json", example_with(`"windows": 6`, `"windows": 5`))

@@ -181,6 +181,40 @@ fn World.expect_anomalies(self, report: Str) {
   expect report.contains("No journey costs more than a longer one.") == expected.is_empty()
 }
 
+// The report's line for each pair of stations whose fares are cut, and the cut in the adult's.
+fn World.cuts(self) -> List<(Text, Int)> {
+  var cuts = List<(Text, Int)>()
+  for from in 0..@size() {
+    for to in from + 1..@size() {
+      (was, now) = (@ungrouped_fares(from, to), @fares(from, to))
+      if now[0] < was[0] or now[1] < was[1] {
+        change = "adult ¥{was[0]} to ¥{now[0]}, child ¥{was[1]} to ¥{now[1]}"
+        cuts.push(("  Between S{from} and S{to}: {change}\n", was[0] - now[0]))
+      }
+    }
+  }
+
+  cuts
+}
+
+fn World.total_cut(self) -> Int { @cuts().sum(cut => cut.1) }
+
+// The two sections come just before the last, if there's any group.
+fn World.expect_groups(self, report: Str) {
+  if @groups.is_empty() {
+    expect not report.lower_ascii().contains("groups")
+    return
+  }
+
+  sections = report.split_text("\n\n")
+  names = @groups.map(span => "\n  S{span.first} to S{span.last}").join("")
+  cuts = @cuts().map(cut => cut.0).join("")
+  heading = "Fares cut by groups: ¥{@total_cut().with_commas()} in all"
+  expect sections[sections.size - 3] == "Fare groups{names}"
+  expect "{sections[sections.size - 2]}\n"
+    == if cuts.is_empty() { "Groups cut no fare.\n" } else { "{heading}\n{cuts}" }
+}
+
 fn saved(name: Str) -> Text { read_file("out/{name}") else panic("{name} wasn't saved") }
 
 // Looks up a journey as a driver would: by the two stations' names, on whichever sheet has them.
@@ -294,6 +328,7 @@ fn World.expect_refusals(self, report: Str) -> Int {
 fn World.build(self) -> Bool {
   result = run_command("build line.json out")
   @expect_anomalies(result.stdout)
+  @expect_groups(result.stdout)
   if result.exit_code == 0 {
     expect saved("report.txt") == result.stdout
     @expect_outputs()

@@ -1,6 +1,7 @@
 // Everything that's worked out from a line before anything is written.
 import ./anomalies { Anomaly, find_anomalies, is_real, misses_nothing, repeats_nothing }
 import ./board { Board, is_right }
+import ./cuts { Cut, find_cuts }
 import ./line { Line, Service }
 import ./slips { assign_slips, fits_board, no_numbering_fits, outnumber_windows }
 
@@ -8,7 +9,12 @@ import ./slips { assign_slips, fits_board, no_numbering_fits, outnumber_windows 
 pub data Misfit { service: Service, apart: List<Size> }
 
 // Each service is in either `boards` or `misfits`, in the company's order.
-pub data Plan { boards: List<Board>, misfits: List<Misfit>, anomalies: List<Anomaly> }
+pub data Plan {
+  boards: List<Board>,
+  misfits: List<Misfit>,
+  cuts: List<Cut>,
+  anomalies: List<Anomaly>,
+}
 
 pub spec fn is_plan_for(plan: Plan, line: Line) -> Bool {
   plan.boards.size + plan.misfits.size == line.services.size
@@ -48,5 +54,5 @@ pub fn make_plan(line: Line) -> Plan {
     }
   }
 
-  Plan { boards, misfits, anomalies: find_anomalies(line) }
+  Plan { boards, misfits, cuts: find_cuts(line), anomalies: find_anomalies(line) }
 }

@@ -1,7 +1,9 @@
 // The report for the company: which slip each station issues, and what needs its attention.
 import ./anomalies { Anomaly, Journey }
 import ./board { Board }
+import ./cuts { Cut, total_cut }
 import ./fares { Passenger, km_text, yen_text }
+import ./groups { list_groups }
 import ./line { Line, Service }
 import ./plan { Misfit, Plan, is_plan_for }
 
@@ -14,6 +16,10 @@ pub fn report(line: Line, plan: Plan) -> Text {
   var sections: List<Text> = ["{line.name}\n{stations} stations, {journeys} journeys, {windows}\n"]
   for board in plan.boards { sections.push(slip_numbers(line, board)) }
   for misfit in plan.misfits { sections.push(why_it_does_not_fit(line, misfit)) }
+  if line.joins.has(true) {
+    sections.append([name_groups(line), list_cuts(line, plan.cuts)])
+  }
+
   sections.push(list_anomalies(line, plan.anomalies))
   sections.join("\n")
 }
@@ -38,6 +44,28 @@ fn slip_numbers(line: Line, board: Board) -> Text {
 fn why_it_does_not_fit(line: Line, misfit: Misfit) -> Text {
   need = "Too few windows for {misfit.service.name}: it needs {misfit.apart.size}"
   "{need}\n  No two of these can share a number: {stop_names(line, misfit.service, misfit.apart)}\n"
+}
+
+fn name_groups(line: Line) -> Text {
+  var text = "Fare groups\n"
+  for group in list_groups(line.joins) {
+    text.add("  {line.stations[group.first].name} to {line.stations[group.last].name}\n")
+  }
+
+  text
+}
+
+fn list_cuts(line: Line, cuts: [Cut]) -> Text {
+  if cuts.is_empty() { return "Groups cut no fare.\n" }
+  var text = "Fares cut by groups: {yen_text(total_cut(cuts))} in all\n"
+  for cut in cuts {
+    pair = "{line.stations[cut.earlier].name} and {line.stations[cut.later].name}"
+    adult = "{yen_text(cut.ungrouped.adult)} to {yen_text(cut.grouped.adult)}"
+    child = "{yen_text(cut.ungrouped.child)} to {yen_text(cut.grouped.child)}"
+    text.add("  Between {pair}: adult {adult}, child {child}\n")
+  }
+
+  text
 }
 
 fn list_anomalies(line: Line, anomalies: [Anomaly]) -> Text {
