@@ -96,7 +96,7 @@ pub fn Line.new(
 }
 
 // The same line, with the stations on each side of `place` in one group, or in two.
-pub fn Line.with_join(self, place: Size, is_joined: Bool) -> Line {
+pub fn Line.with_join(take self, place: Size, is_joined: Bool) -> Line {
   require place < @joins.size
 
   var joins = @joins

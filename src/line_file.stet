@@ -3,6 +3,7 @@ import json { Json }
 import scan
 import unicode
 import ./fares { Band, ChildRounding, Km, Yen, km_text }
+import ./groups { list_groups }
 import ./line {
   Line, Service, SpecialFare, Station, WindowCount, can_run, covers, is_in_order, runs_one_way,
   station_pair,
@@ -246,6 +247,17 @@ fn read_groups(entries: [GroupEntry], positions: Positions) -> List<Bool> {
   }
 
   joins
+}
+
+// The line's groups on one line, to paste into its file.
+pub fn groups_field(line: Line) -> Text {
+  entries = list_groups(line.joins).map(group => {
+    from = json.quote(line.stations[group.first].name)
+    to = json.quote(line.stations[group.last].name)
+    "\{\"from\": {from}, \"to\": {to}}"
+  })
+
+  "\"fare_groups\": [{entries.join(", ")}]"
 }
 
 spec fn is_service(service: Service, entry: ServiceEntry, positions: Positions) -> Bool {

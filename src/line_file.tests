@@ -190,6 +190,14 @@ test "two fare groups are refused exactly when they share a station" {
     == if are_apart { "accepted" } else { "fare group from {names[c]} to {names[d]}: {overlap}" }
 }
 
+test "groups are written with the stations' own names, and can be read back" {
+  name = `"葛\"城\\ Ｘ"`
+  line = parse(with_groups([("E", "c"), ("ガ", "A")]).replace(`"ガ"`, name))
+  field = groups_field(line)
+  expect field == `"fare_groups": [{"from": "A", "to": ` + name + `}, {"from": "C", "to": "E"}]`
+  expect parse(with_groups([]).replace(`"ガ"`, name).replace(`"fare_groups": []`, field)) == line
+}
+
 test "a service has to run one way between known stations" {
   expect mistake_without("services") == "a line needs at least one service"
   expect mistake_with("Down", "UP") == "two services are called UP"

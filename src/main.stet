@@ -1,5 +1,6 @@
 // fareboard check LINE
 // fareboard build LINE FOLDER
+// fareboard fit LINE
 //
 // Only this module and ./output touch files. The others take values and return text.
 import cli
@@ -7,6 +8,7 @@ import io
 import system
 import ./board { board_csv }
 import ./cards { cards_html }
+import ./fit { propose_groups }
 import ./line { Line }
 import ./line_file
 import ./output { Document }
@@ -25,6 +27,7 @@ data Options { command: Command }
 type Command =
   | check(line: cli.File)  // print the slip numbers, and any fares that need attention
   | build(line: cli.File, folder: cli.File)  // also write the board, posters and cards to FOLDER
+  | fit(line: cli.File)  // propose fare groups with which every service fits the board
 
 Options is cli.Cli { command as "COMMAND" }
 
@@ -84,8 +87,25 @@ fn run(file: cli.File, folder: Path?) {
   print(report(line, plan))
   if not plan.misfits.is_empty() {
     names = plan.misfits.map(misfit => misfit.service.name).join(", ")
-    fail Failure { trouble: :unusable_line, message: "the board has too few windows for {names}" }
+    message = "the board has too few windows for {names}. Try `fareboard fit` for fare groups"
+    fail Failure { trouble: :unusable_line, message }
   }
+}
+
+fn run_fit(file: cli.File) {
+  claim never uses files except [files.read]
+  claim if succeeds { print returned _ }
+
+  line = read_line(file)
+  proposal = propose_groups(line)
+  is_unchanged = proposal.joins == line.joins
+  advice = if is_unchanged {
+    "Every service already fits."
+  } else {
+    line_file.groups_field(proposal)
+  }
+
+  print("{advice}\n\n{report(proposal, make_plan(proposal))}")
 }
 
 fn main() -> u8 {
@@ -97,6 +117,7 @@ fn main() -> u8 {
   match options.command {
     :check(file) => run(file, none)
     :build(file, folder) => run(file, folder.path())
+    :fit(file) => run_fit(file)
   } catch e {
     return io.report(e.trouble.exit_code, "fareboard: {system.unquoted_line(e.message)}")
   }

@@ -26,8 +26,8 @@ test "a board that's too small is an error, and the rest is still reported" with
     write_file("small.json", example_with(`"windows": 6`, `"windows": 3`))
     result = run_command("check small.json")
     expect result.exit_code == 1
-    expect result.stderr
-      == "fareboard: the board has too few windows for 普通 下り Local down, 普通 上り Local up\n"
+    problem = "the board has too few windows for 普通 下り Local down, 普通 上り Local up"
+    expect result.stderr == "fareboard: {problem}. Try `fareboard fit` for fare groups\n"
     expect result.stdout.contains("Too few windows for 普通 下り Local down: it needs 5\n")
     expect result.stdout.contains("can share a number: 山吹, 桜田, 川原, 杉沢, 滝見\n")
     expect result.stdout.contains("Too few windows for 普通 上り Local up: it needs 6\n")
@@ -39,12 +39,13 @@ test "a board that's too small is an error, and the rest is still reported" with
 test "a mistake in the file exits with 1, and a file that can't be read with 2" with scenarios {
   with_tool(() => {
     write_file("typo.json", example_with(`"yen": 250`, `"yen": 250.5`))
-    expect run_command("check typo.json") == CommandResult {
+    command = each("check", "fit")
+    expect run_command("{command} typo.json") == CommandResult {
       exit_code: 1,
       stderr: "fareboard: line 17: \"bands[1].yen\": must be a whole number\n",
     }
 
-    expect run_command("check x")
+    expect run_command("{command} x")
       == CommandResult { exit_code: 2, stderr: "fareboard: \"x\": no such file or folder\n" }
     expect run_command("").exit_code == 2
   })
