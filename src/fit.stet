@@ -30,7 +30,7 @@ fn cheapest_join(line: Line) -> Size? {
   var best: Choice? = none
   for place, is_joined in line.joins {
     if is_joined { continue }
-    total = total_cut(find_cuts(line.with_join(place, true)))
+    total = total_cut(find_cuts((copy line).with_join(place, true)))
     if best is some(chosen) and chosen.total <= total { continue }
     best = Choice { place, total }
   }
@@ -46,7 +46,7 @@ fn cheapest_undo(line: Line, fixed: [Bool]) -> Size? {
   var best: Choice? = none
   for place, is_joined in line.joins {
     if not is_joined or fixed[place] { continue }
-    split = line.with_join(place, false)
+    split = (copy line).with_join(place, false)
     total = total_cut(find_cuts(split))
     if best is some(chosen) and chosen.total <= total { continue }
     if every_service_fits(split) { best = Choice { place, total } }

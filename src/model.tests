@@ -2,7 +2,7 @@
 // slow model of SPEC.md and NOTES.md. The model calls none of the program's code.
 import arrays
 import csv
-import server/scenarios { read_file, run_command, write_file }
+import server/scenarios { CommandResult, read_file, run_command, write_file }
 import ./main
 import ./read_back { Page, read_pages }
 
@@ -421,4 +421,85 @@ test "so do those of a line whose cards have two or three sheets" (
   scenarios.run(main.main, autostart: false, files: [("line.json", world.file())], () => {
     _ = world.build()
   })
+}
+
+// Every group, with the lone stations too.
+fn World.all_groups(self) -> List<Span> {
+  var spans = List.filled_by(@size(), at => @group_of(at))
+  spans.dedup()
+  spans
+}
+
+fn World.regrouped(self, spans: [Span]) -> World {
+  World { ..self, groups: spans.filter(span => span.first < span.last) }
+}
+
+// Every way to join two neighbouring groups, from the start of the line.
+fn World.ways_to_join(self) -> List<World> {
+  spans = @all_groups()
+  List.filled_by(spans.size - 1, at => {
+    joined = Span { first: spans[at].first, last: spans[at + 1].last }
+    @regrouped(spans[..at] + [joined] + spans[at + 2..])
+  })
+}
+
+// Every way to split a group without splitting one of the file's, from the start of the line.
+fn World.ways_to_undo(self, file: World) -> List<World> {
+  var worlds = List<World>()
+  for at, span in @groups {
+    for last in span.first..span.last {
+      if file.group_of(last) == file.group_of(last + 1) { continue }
+      halves = [Span { ..span, last }, Span { ..span, first: last + 1 }]
+      worlds.push(@regrouped(@groups[..at] + halves + @groups[at + 1..]))
+    }
+  }
+
+  worlds
+}
+
+fn first_cheapest(worlds: [World]) -> World? {
+  lowest = try worlds.map(world => world.total_cut()).min()
+  worlds.first_where(world => world.total_cut() == lowest)
+}
+
+fn World.proposal(self) -> World {
+  var world = self
+  while not world.fits() {
+    world = first_cheapest(world.ways_to_join()) else panic("no join")
+  }
+
+  while first_cheapest(world.ways_to_undo(self).filter(split => split.fits())) is some(split) {
+    world = split
+  }
+
+  world
+}
+
+fn World.expect_proposal(self) {
+  proposal = @proposal()
+  entries = proposal.groups.map(span => "\{\"from\": \"S{span.first}\", \"to\": \"S{span.last}\"}")
+  advice = if @fits() {
+    "Every service already fits."
+  } else {
+    "\"fare_groups\": [{entries.join(", ")}]"
+  }
+
+  scenarios.run(main.main, autostart: false, files: [("given.json", @file())], () => {
+    result = run_command("fit given.json")
+    write_file("line.json", proposal.file())
+    expect proposal.build()
+    expect result == CommandResult { stdout: "{advice}\n\n{saved("report.txt")}" }
+  })
+}
+
+test "fit proposes the model's groups, and prints the report of a file that has them" (
+  stops: [Stop; 8],
+  missing_stations: Few,
+  specials: [Special?; 6],
+  tariff: Tariff,
+  extra_windows: Few,
+  groups: [(Place, Few)?; 2],
+) with scenarios {
+  plain = short_line(stops[..8 - missing_stations], specials, tariff, 1 + extra_windows)
+  plain.with_groups(groups.filter_map(drawn => drawn)).expect_proposal()
 }

@@ -36,6 +36,17 @@ expect_exit 1 "$PROGRAM" build small.json fares
 expect_text err 'too few windows'
 diff "$examples/yamabuki-report.txt" fares/report.txt
 
+# The line that fit prints can be pasted into the file, and check then prints the same report.
+expect_text err 'fareboard fit'
+expect_exit 0 "$PROGRAM" fit small.json
+mv out proposal
+{ echo "{ $(head -n 1 proposal),"; tail -n +2 small.json; } > grouped.json
+expect_exit 0 "$PROGRAM" check grouped.json
+tail -n +3 proposal | diff - out
+
+expect_exit 3 sh -c '"$PROGRAM" fit small.json > /dev/full'
+expect_text err 'the report is incomplete'
+
 expect_exit 3 "$PROGRAM" build line.json .
 expect_text err 'it also holds'
 
