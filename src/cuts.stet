@@ -5,10 +5,61 @@ import ./line { Line }
 // `earlier` is the station nearer the start of the line. The fare is the same in both directions.
 pub data Cut { earlier: Size, later: Size, ungrouped: Fare, grouped: Fare }
 
+// Each pair of stations whose fare has changed is listed with both its fares, once and in line
+// order.
+pub spec fn are_cuts_on(cuts: [Cut], line: Line) -> Bool {
+  (every cut in cuts { is_real(cut, line) })
+    and is_in_line_order(cuts)
+    and every earlier in 0..line.stations.size {
+      misses_nothing(cuts, line, earlier, line.stations.size)
+    }
+}
+
+spec fn is_real(cut: Cut, line: Line) -> Bool {
+  cut.earlier < cut.later < line.stations.size
+    and cut.ungrouped == line.ungrouped_fare(cut.earlier, cut.later)
+    and cut.grouped == line.fare(cut.earlier, cut.later)
+    and cut.grouped != cut.ungrouped
+}
+
+spec fn is_in_line_order(cuts: [Cut]) -> Bool {
+  every b, cut in cuts {
+    every a in 0..b {
+      cuts[a].earlier < cut.earlier
+        or (cuts[a].earlier == cut.earlier and cuts[a].later < cut.later)
+    }
+  }
+}
+
+// Every cut between `earlier` and a later station before `end` is listed.
+spec fn misses_nothing(cuts: [Cut], line: Line, earlier: Int, end: Int) -> Bool {
+  require earlier >= 0, end <= line.stations.size
+
+  every later in earlier + 1..end {
+    if line.fare(earlier, later) != line.ungrouped_fare(earlier, later) {
+      any cut in cuts { cut.earlier == earlier and cut.later == later }
+    }
+  }
+}
+
 pub fn find_cuts(line: Line) -> List<Cut> {
+  claim are_cuts_on(result, line)
+
   var cuts = List<Cut>()
   for earlier in 0..line.stations.size {
+    invariant is_in_line_order(cuts)
+      and every cut in cuts { is_real(cut, line) and cut.earlier < earlier }
+    invariant every done in 0..earlier { misses_nothing(cuts, line, done, line.stations.size) }
+
     for later in earlier + 1..line.stations.size {
+      invariant is_in_line_order(cuts) and every cut in cuts { is_real(cut, line) }
+      invariant every cut in cuts {
+        cut.earlier < earlier or (cut.earlier == earlier and cut.later < later)
+      }
+
+      invariant every done in 0..earlier { misses_nothing(cuts, line, done, line.stations.size) }
+      invariant misses_nothing(cuts, line, earlier, later)
+
       ungrouped = line.ungrouped_fare(earlier, later)
       grouped = line.fare(earlier, later)
       if grouped != ungrouped { cuts.push(Cut { earlier, later, ungrouped, grouped }) }
@@ -20,6 +71,9 @@ pub fn find_cuts(line: Line) -> List<Cut> {
 
 // Only adults' fares count. A fare can be as large as an Int, so the total may not fit in one.
 pub fn total_cut(cuts: [Cut]) -> i128 {
+  claim never panics
+  claim result == cuts.sum(cut => cut.ungrouped.adult - cut.grouped.adult)
+
   var total: i128 = 0
   for cut in cuts { total += cut.ungrouped.adult - cut.grouped.adult }
   total

@@ -1,7 +1,7 @@
 // The railway, and the fare of every journey on it. Everything that shows a fare gets it from
 // `Line.fare`. Stations are identified by their positions in `Line.stations`.
-import ./fares { Band, ChildRounding, Fare, FareTable, Km, Yen, band_fare, is_square }
-import ./groups { group_fares }
+import ./fares { Band, ChildRounding, Fare, FareTable, Km, Passenger, Yen, band_fare, is_square }
+import ./groups { are_group_fares, group_fares, group_of, in_one_group, is_no_dearer }
 
 pub data Station { name: Text, romaji: Text? = none, km: Km }
 
@@ -27,9 +27,8 @@ pub type Line {
   claim is_in_order(@stations) and covers(@bands, @stations)
   claim @services.size >= 1 and every service in @services { can_run(service, @stations.size) }
   claim @joins.size == @stations.size - 1
-  claim is_square(@ungrouped_fares, @stations.size) and is_square(@grouped_fares, @stations.size)
   claim @ungrouped_fares == price_journeys(@stations, @bands, @special_fares, @child_rounding)
-  claim @grouped_fares == group_fares(@ungrouped_fares, @joins)
+  claim are_group_fares(@grouped_fares, @ungrouped_fares, @joins)
 
 // There are two or more stations, and each is further along the line than those before it.
 pub spec fn is_in_order(stations: [Station]) -> Bool {
@@ -78,6 +77,7 @@ pub fn Line.new(
   proved require is_in_order(stations) and covers(bands, stations)
   proved require services.size >= 1 and joins.size == stations.size - 1
   proved require every service in services { can_run(service, stations.size) }
+  claim result.stations == stations and result.joins == joins
 
   ungrouped_fares = price_journeys(stations, bands, special_fares, child_rounding)
   grouped_fares = group_fares(ungrouped_fares, joins)
@@ -95,9 +95,24 @@ pub fn Line.new(
   }
 }
 
+// Only the groups, and so the fares that they cut, may differ.
+pub spec fn Line.is_regrouping_of(self, other: Line) -> Bool {
+  @name == other.name
+    and @stations == other.stations
+    and @bands == other.bands
+    and identical(@special_fares, other.special_fares)
+    and @child_rounding == other.child_rounding
+    and @windows == other.windows
+    and @services == other.services
+}
+
 // The same line, with the stations on each side of `place` in one group, or in two.
 pub fn Line.with_join(take self, place: Size, is_joined: Bool) -> Line {
   require place < @joins.size
+  claim result.is_regrouping_of(old self)
+  claim every at, join in result.joins {
+    join == if at == place { is_joined } else { (old @joins)[at] }
+  }
 
   var joins = @joins
   joins[place] = is_joined
@@ -112,6 +127,7 @@ fn price_journeys(
   child_rounding: ChildRounding,
 ) -> FareTable {
   proved require is_in_order(stations) and covers(bands, stations)
+  claim is_square(result, stations.size)
 
   List.filled_by(stations.size, from => List.filled_by(stations.size, to => {
     if special_fares.get(station_pair(from, to)) is some(special) {
@@ -157,10 +173,59 @@ pub fn Line.ungrouped_fare(self, from: Size, to: Size) -> Fare {
   @ungrouped_fares[from][to]
 }
 
+// What the journey costs with the groups. The lemmas below say what that is.
 pub fn Line.fare(self, from: Size, to: Size) -> Fare {
   require from < @stations.size, to < @stations.size
   claim never panics
   claim result.child <= result.adult
 
   @grouped_fares[from][to]
+}
+
+// `one` and `other` are two different stations, in the groups of `from` and `to`.
+spec fn Line.is_between_groups(self, one: Int, other: Int, from: Int, to: Int) -> Bool {
+  one != other and in_one_group(@joins, one, from) and in_one_group(@joins, other, to)
+}
+
+// A journey costs the lowest ungrouped fare between its stations' groups, for each kind of
+// passenger.
+pub proof fn fare_is_lowest(line: Line, from: Size, to: Size, passenger: Passenger) {
+  require from < line.stations.size, to < line.stations.size, from != to
+
+  spec paid = line.fare(from, to).paid_by(passenger)
+  claim every one in 0..line.stations.size {
+    every other in 0..line.stations.size {
+      if line.is_between_groups(one, other, from, to) {
+        paid <= line.ungrouped_fare(one, other).paid_by(passenger)
+      }
+    }
+  }
+
+  claim any one in 0..line.stations.size {
+    any other in 0..line.stations.size {
+      line.is_between_groups(one, other, from, to)
+        and paid == line.ungrouped_fare(one, other).paid_by(passenger)
+    }
+  }
+
+  spec origin = group_of(line.joins, from)
+  spec destination = group_of(line.joins, to)
+  prove origin.first != destination.last
+  prove any one in origin.first..origin.last + 1 {
+    any other in destination.first..destination.last + 1 {
+      one != other and paid == line.ungrouped_fares[one][other].paid_by(passenger)
+    }
+  }
+}
+
+// Whatever the groups are, nobody pays more than they would without them.
+pub proof fn groups_raise_no_fare(line: Line, from: Size, to: Size) {
+  require from < line.stations.size, to < line.stations.size, from != to
+  claim is_no_dearer(line.fare(from, to), line.ungrouped_fare(from, to))
+}
+
+// The stations of a group have the same fare to every other station, in the group or outside it.
+pub proof fn group_has_one_fare(line: Line, one: Size, other: Size) {
+  require in_one_group(line.joins, one, other)
+  claim every to in 0..line.stations.size { line.fare(one, to) == line.fare(other, to) }
 }

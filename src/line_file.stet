@@ -95,9 +95,23 @@ fn line_from(file: LineFile) -> Line {
       }
   }
 
+  // Two neighbours are in one group exactly when one of the file's groups reaches across both.
+  claim if succeeds {
+    every place, is_joined in result.joins {
+      is_joined == any entry in file.fare_groups { reaches_across(entry, result.stations, place) }
+    }
+  }
+
   stations = file.stations.map(at => Station { name: at.name, romaji: at.romaji, km: at.km })
   positions = index_stations(stations)
   check_bands(file.bands, stations)
+  prove every at, station in stations { positions.get(name_key(station.name)) == at }
+  prove every entry in file.fare_groups {
+    every place in 0..stations.size - 1 {
+      spans(entry, positions, place) == reaches_across(entry, stations, place)
+    }
+  }
+
   Line(
     name: file.name,
     stations: stations,
@@ -112,6 +126,16 @@ fn line_from(file: LineFile) -> Line {
 
 spec fn is_called(line: Line, station: Size, name: Str) -> Bool {
   station < line.stations.size and name_key(line.stations[station].name) == name_key(name)
+}
+
+spec fn reaches_across(entry: GroupEntry, stations: [Station], place: Int) -> Bool {
+  any low in 0..place + 1 {
+    any high in place + 1..stations.size {
+      ends = (name_key(stations[low].name), name_key(stations[high].name))
+      ends == (name_key(entry.from), name_key(entry.to))
+        or ends == (name_key(entry.to), name_key(entry.from))
+    }
+  }
 }
 
 spec fn stations_differ(stations: [Station]) -> Bool {
@@ -225,11 +249,26 @@ fn read_special_fares(
   special_fares
 }
 
+spec fn spans(entry: GroupEntry, positions: Positions, place: Int) -> Bool {
+  positions.get(name_key(entry.from)) is some(one)
+    and positions.get(name_key(entry.to)) is some(other)
+    and min(one, other) <= place < max(one, other)
+}
+
+spec fn are_joins(joins: [Bool], entries: [GroupEntry], positions: Positions) -> Bool {
+  joins.size == positions.size - 1 and every place, is_joined in joins {
+    is_joined == any entry in entries { spans(entry, positions, place) }
+  }
+}
+
 fn read_groups(entries: [GroupEntry], positions: Positions) -> List<Bool> {
   proved require positions.size >= 1 and every _, at in positions { at < positions.size }
+  claim if succeeds { are_joins(result, entries, positions) }
 
   var joins = List.filled(positions.size - 1, false)
-  for entry in entries {
+  for at, entry in entries {
+    invariant are_joins(joins, entries[..at], positions)
+
     label = "fare group from {entry.from} to {entry.to}"
     (first, last) = station_pair(
       find_station(positions, entry.from, label),

@@ -6,6 +6,7 @@
 import cli
 import io
 import system
+import ./agreement  // It has no code, but is proved as part of the program.
 import ./board { board_csv }
 import ./cards { cards_html }
 import ./fit { propose_groups }

@@ -1,7 +1,7 @@
 // Everything that's worked out from a line before anything is written.
 import ./anomalies { Anomaly, find_anomalies, is_real, misses_nothing, repeats_nothing }
 import ./board { Board, is_right }
-import ./cuts { Cut, find_cuts }
+import ./cuts { Cut, are_cuts_on, find_cuts }
 import ./line { Line, Service }
 import ./slips { assign_slips, fits_board, no_numbering_fits, outnumber_windows }
 
@@ -20,6 +20,7 @@ pub spec fn is_plan_for(plan: Plan, line: Line) -> Bool {
   plan.boards.size + plan.misfits.size == line.services.size
     and (every board in plan.boards { is_right(board, line) })
     and (every misfit in plan.misfits { outnumber_windows(line, misfit.service, misfit.apart) })
+    and are_cuts_on(plan.cuts, line)
     and (every found in plan.anomalies { is_real(found, line) })
     and (every from in 0..line.stations.size { misses_nothing(plan.anomalies, line, from) })
     and repeats_nothing(plan.anomalies)

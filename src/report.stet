@@ -1,14 +1,16 @@
 // The report for the company: which slip each station issues, and what needs its attention.
-import ./anomalies { Anomaly, Journey }
-import ./board { Board }
-import ./cuts { Cut, total_cut }
+import ./anomalies { Anomaly, Journey, is_real }
+import ./board { Board, is_right }
+import ./cuts { Cut, are_cuts_on, total_cut }
 import ./fares { Passenger, km_text, yen_text }
 import ./groups { list_groups }
-import ./line { Line, Service }
+import ./line { Line, Service, has_real_stops }
 import ./plan { Misfit, Plan, is_plan_for }
+import ./slips { outnumber_windows }
 
 pub fn report(line: Line, plan: Plan) -> Text {
   proved require is_plan_for(plan, line)
+  claim never panics except [journey_count]
 
   stations = line.stations.size
   journeys = journey_count(stations).with_commas()
@@ -28,10 +30,15 @@ pub fn report(line: Line, plan: Plan) -> Text {
 pub fn journey_count(stations: Size) -> Int { stations * (stations - 1) }
 
 fn stop_names(line: Line, service: Service, stops: [Size]) -> Text {
+  proved require has_real_stops(service, line.stations.size)
+  proved require every stop in stops { stop < service.stops.size }
+
   stops.map(stop => line.stations[service.stops[stop]].name).join(", ")
 }
 
 fn slip_numbers(line: Line, board: Board) -> Text {
+  proved require is_right(board, line)
+
   var text = "Slip numbers for {board.service.name}\n"
   for number in 1..=board.window_count() {
     names = stop_names(line, board.service, board.stops_issuing(number))
@@ -42,6 +49,8 @@ fn slip_numbers(line: Line, board: Board) -> Text {
 }
 
 fn why_it_does_not_fit(line: Line, misfit: Misfit) -> Text {
+  proved require outnumber_windows(line, misfit.service, misfit.apart)
+
   need = "Too few windows for {misfit.service.name}: it needs {misfit.apart.size}"
   "{need}\n  No two of these can share a number: {stop_names(line, misfit.service, misfit.apart)}\n"
 }
@@ -56,6 +65,8 @@ fn name_groups(line: Line) -> Text {
 }
 
 fn list_cuts(line: Line, cuts: [Cut]) -> Text {
+  proved require are_cuts_on(cuts, line)
+
   if cuts.is_empty() { return "Groups cut no fare.\n" }
   var text = "Fares cut by groups: {yen_text(total_cut(cuts))} in all\n"
   for cut in cuts {
@@ -69,6 +80,8 @@ fn list_cuts(line: Line, cuts: [Cut]) -> Text {
 }
 
 fn list_anomalies(line: Line, anomalies: [Anomaly]) -> Text {
+  proved require every anomaly in anomalies { is_real(anomaly, line) }
+
   if anomalies.is_empty() { return "No journey costs more than a longer one.\n" }
   var text = "Journeys that cost more than a longer one\n"
   for anomaly in anomalies {
@@ -82,6 +95,8 @@ fn list_anomalies(line: Line, anomalies: [Anomaly]) -> Text {
 }
 
 fn describe(line: Line, journey: Journey, passenger: Passenger) -> Text {
+  proved require journey.to < line.stations.size
+
   price = yen_text(journey.fare.paid_by(passenger))
   "{price} to {line.stations[journey.to].name} ({km_text(journey.km)} km)"
 }

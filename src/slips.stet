@@ -1,6 +1,7 @@
 // Gives each boarding stop of a service its slip number. Here a "stop" is a position in
 // `Service.stops`, and passengers board at every stop but the last.
-import ./line { Line, Service, has_real_stops }
+import ./groups { in_one_group }
+import ./line { Line, Service, group_has_one_fare, has_real_stops }
 
 pub type Numbering =
   // The number for each boarding stop, counting from 1.
@@ -56,6 +57,8 @@ pub spec fn outnumber_windows(line: Line, service: Service, apart: [Size]) -> Bo
 
 pub fn assign_slips(line: Line, service: Service) -> Numbering {
   proved require has_real_stops(service, line.stations.size)
+  claim never panics
+  claim terminates
   claim if result is :fits(numbers) {
     fits_board(line, service, numbers) and shares_only_when_full(line, numbers)
   }
@@ -178,6 +181,10 @@ fn furthest_from_partner(partners: [Size?]) -> Size? {
 
 // Each stop takes its partner's number, or else the next unused one.
 fn number_stops(partners: [Size?]) -> List<Int> {
+  proved require every stop, partner in partners {
+    if partner is some(earlier) { earlier < stop }
+  }
+
   spec own_numbers = partners.count(partner => partner is none)
   claim follows_partners(result, partners) and counts_up_from_one(result)
   claim every number in result { 1 <= number <= own_numbers }
@@ -245,4 +252,13 @@ pub proof fn no_numbering_fits(line: Line, service: Service, apart: [Size], numb
       line.windows + 1,
     )
   }
+}
+
+// A group's stations can always share a number, on any service.
+pub proof fn group_can_share(line: Line, service: Service, earlier: Size, later: Size) {
+  require has_real_stops(service, line.stations.size), earlier < later < service.stops.size
+  require in_one_group(line.joins, service.stops[earlier], service.stops[later])
+  claim fares_match(line, service, earlier, later)
+
+  group_has_one_fare(line, service.stops[earlier], service.stops[later])
 }
