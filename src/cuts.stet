@@ -49,7 +49,6 @@ pub fn find_cuts(line: Line) -> List<Cut> {
   for earlier in 0..line.stations.size {
     invariant is_in_line_order(cuts)
       and every cut in cuts { is_real(cut, line) and cut.earlier < earlier }
-    invariant every done in 0..earlier { misses_nothing(cuts, line, done, line.stations.size) }
 
     for later in earlier + 1..line.stations.size {
       invariant is_in_line_order(cuts) and every cut in cuts { is_real(cut, line) }

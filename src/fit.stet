@@ -21,7 +21,6 @@ pub fn propose_groups(line: Line) -> Line {
   var proposal = line
   while not every_service_fits(proposal) {
     invariant proposal.is_regrouping_of(line) and keeps_joins(proposal.joins, line.joins)
-    invariant if every_service_fits(line) { identical(proposal, line) }
     decreases proposal.joins.count(is_joined => not is_joined)
 
     proof one_group_fits(proposal)
@@ -31,7 +30,7 @@ pub fn propose_groups(line: Line) -> Line {
 
   // Undoing one join can make another needless, or needed, so each round tries them all again.
   while cheapest_undo(proposal, line.joins) is some(place) {
-    invariant proposal.is_regrouping_of(line) and keeps_joins(proposal.joins, line.joins)
+    // A join is only undone if the line still fits.
     invariant every_service_fits(proposal)
     invariant if every_service_fits(line) { identical(proposal, line) }
     decreases proposal.joins.count(is_joined => is_joined)

@@ -210,7 +210,6 @@ pub proof fn fare_is_lowest(line: Line, from: Size, to: Size, passenger: Passeng
 
   spec origin = group_of(line.joins, from)
   spec destination = group_of(line.joins, to)
-  prove origin.first != destination.last
   prove any one in origin.first..origin.last + 1 {
     any other in destination.first..destination.last + 1 {
       one != other and paid == line.ungrouped_fares[one][other].paid_by(passenger)

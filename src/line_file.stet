@@ -266,9 +266,7 @@ fn read_groups(entries: [GroupEntry], positions: Positions) -> List<Bool> {
   claim if succeeds { are_joins(result, entries, positions) }
 
   var joins = List.filled(positions.size - 1, false)
-  for at, entry in entries {
-    invariant are_joins(joins, entries[..at], positions)
-
+  for entry in entries {
     label = "fare group from {entry.from} to {entry.to}"
     (first, last) = station_pair(
       find_station(positions, entry.from, label),

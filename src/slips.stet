@@ -260,5 +260,6 @@ pub proof fn group_can_share(line: Line, service: Service, earlier: Size, later:
   require in_one_group(line.joins, service.stops[earlier], service.stops[later])
   claim fares_match(line, service, earlier, later)
 
+  // Their fares match at every station, and so at the stops after both.
   group_has_one_fare(line, service.stops[earlier], service.stops[later])
 }
