@@ -68,17 +68,43 @@ proof fn one_group_fits(line: Line) {
 
 data Choice { place: Size, total: i128 }
 
+fn total_with(line: Line, place: Size, is_joined: Bool) -> i128 {
+  require place < line.joins.size
+
+  total_cut(find_cuts((copy line).with_join(place, is_joined)))
+}
+
+// `place` leaves a lower total than `other`, or the same and is no further from the first station.
+spec fn goes_first(line: Line, place: Int, other: Int, is_joined: Bool) -> Bool {
+  require 0 <= place < line.joins.size, 0 <= other < line.joins.size
+
+  (total, other_total) = (total_with(line, place, is_joined), total_with(line, other, is_joined))
+  total < other_total or (total == other_total and place <= other)
+}
+
 // Returns the first place if several tie, and none if the whole line is one group.
 fn cheapest_join(line: Line) -> Size? {
   claim match result {
-    some(place) => place < line.joins.size and not line.joins[place]
+    some(place) => place < line.joins.size
+      and not line.joins[place]
+      and every other, is_joined in line.joins { is_joined or goes_first(line, place, other, true) }
     none => not line.joins.has(false)
   }
 
   var best: Choice? = none
   for place, is_joined in line.joins {
+    invariant match best {
+      some(chosen) => chosen.place < place
+        and not line.joins[chosen.place]
+        and chosen.total == total_with(line, chosen.place, true)
+        and every other in 0..place {
+          line.joins[other] or goes_first(line, chosen.place, other, true)
+        }
+      none => every other in 0..place { line.joins[other] }
+    }
+
     if is_joined { continue }
-    total = total_cut(find_cuts((copy line).with_join(place, true)))
+    total = total_with(line, place, true)
     if best is some(chosen) and chosen.total <= total { continue }
     best = Choice { place, total }
   }
@@ -97,17 +123,30 @@ spec fn can_undo(line: Line, fixed: [Bool], place: Int) -> Bool {
 fn cheapest_undo(line: Line, fixed: [Bool]) -> Size? {
   proved require fixed.size == line.joins.size
   claim match result {
-    some(place) => place < fixed.size and can_undo(line, fixed, place)
+    some(place) => place < fixed.size
+      and can_undo(line, fixed, place)
+      and every other in 0..fixed.size {
+        if can_undo(line, fixed, other) { goes_first(line, place, other, false) }
+      }
     none => every place in 0..fixed.size { not can_undo(line, fixed, place) }
   }
 
   var best: Choice? = none
   for place, is_joined in line.joins {
+    invariant match best {
+      some(chosen) => chosen.place < place
+        and can_undo(line, fixed, chosen.place)
+        and chosen.total == total_with(line, chosen.place, false)
+        and every other in 0..place {
+          if can_undo(line, fixed, other) { goes_first(line, chosen.place, other, false) }
+        }
+      none => every other in 0..place { not can_undo(line, fixed, other) }
+    }
+
     if not is_joined or fixed[place] { continue }
-    split = (copy line).with_join(place, false)
-    total = total_cut(find_cuts(split))
+    total = total_with(line, place, false)
     if best is some(chosen) and chosen.total <= total { continue }
-    if every_service_fits(split) { best = Choice { place, total } }
+    if every_service_fits((copy line).with_join(place, false)) { best = Choice { place, total } }
   }
 
   best?.place
