@@ -37,6 +37,7 @@ None.
 - A fare group with an unknown station or only one station is refused, and so are groups that share
   a station. Groups that only lie side by side stay separate.
 - Groups change no distance, and their stations needn't share a number while there are windows left.
+- A group can make a service need more windows, since its stations may stop matching others.
 - With any group, the report lists the groups, and each pair of stations whose adult or child fare
   is cut, in line order. The total adds up only the adult cuts, once for each pair, so it can be ¥0.
 - While any service doesn't fit, `fit` joins the two neighbouring groups that leave the lowest total

@@ -10,6 +10,7 @@ Build it with `stet release -o out/fareboard`. Then:
 
     out/fareboard check examples/yamabuki.json
     out/fareboard build examples/yamabuki.json fares
+    out/fareboard fit examples/yamabuki.json
 
 `check` prints a [report](examples/yamabuki-report.txt) of each service's slip numbers, and of every
 journey that costs more than a longer one from the same station. `build` also writes this folder:
@@ -30,8 +31,24 @@ The exit code is 0 if the line can be used, even if fares were reported. It's 1 
 file or too few windows, 2 for a wrong command line or a file that can't be read, and 3 if the
 output can't be written.
 
+## Fitting a small board
+Neighbouring stations can be priced as one *fare group*, so that they can share a number. `fit`
+proposes groups with which every service fits, and writes no file. With the example's `windows` cut
+to 4, it prints this line to paste into the file, in place of any `fare_groups` that's there:
+
+    "fare_groups": [{"from": "桜田", "to": "上川原"}, {"from": "湯ノ口", "to": "奥山温泉"}]
+
+Then comes the report that `check` would print with those groups, which lists every fare that they
+cut. If no more groups are needed, the first line is `Every service already fits.` instead. Either
+way it exits with 0.
+
+`fit` may extend or join the file's own groups, but never splits them. It keeps making the join that
+leaves the lowest total cut in adult fares, and then undoes those that it can do without. **Its
+proposal isn't always the cheapest possible.** A hundred stations take about half a second, and 300
+about half a minute.
+
 ## Describing a line
-[examples/yamabuki.json](examples/yamabuki.json) has every field.
+[examples/yamabuki.json](examples/yamabuki.json) has every field but `fare_groups`.
 
 | Field | Meaning |
 |-|-|
@@ -40,6 +57,7 @@ output can't be written.
 | `stations` | In order along the line. Each has a `name`, its position as `km` (up to three decimal places) and an optional `romaji`. |
 | `bands` | From shortest to longest. A journey costs the `yen` of the first band whose `up_to_km` it doesn't exceed. The last has to cover the whole line. |
 | `special_fares` | Optional. Each sets the `yen` `between` two stations, in both directions, and may set a `child_yen`. |
+| `fare_groups` | Optional. Each prices the stations `from` one `to` another as one, with all between. A journey costs the lowest band or special fare between any station of its origin's group and any other of its destination's, for adults and for children separately. Groups can't overlap. |
 | `child_rounding` | A child pays half, and `round` takes that `up`, `down` or to the `nearest` multiple of `to_yen`. |
 | `services` | Each has a `name` and its `stops` in order. It runs one way, and may skip stations. |
 
@@ -50,11 +68,16 @@ These hold for any file that's accepted.
 - The line has the stations, bands, special fares, rounding, windows and services that were decoded
   from the file. Its bands cover it, and each service runs one way between two or more of its
   stations. No two stations, and no two services, have the same name.
-- Every journey has a fare: its special fare, or else its distance band's. A child pays the special
-  fare for children if there is one, or else the rounded half, and never more than an adult.
+- Two neighbours are in one group exactly when one of the file's groups reaches across both.
+- Every journey has an ungrouped fare: its special fare, or else its distance band's. A child's is
+  the special fare for children if there is one, or else the rounded half.
+- A journey costs the lowest ungrouped fare between its two stations' groups, or within their one
+  group, for adults and children separately. So a group never raises anyone's fare. A child never
+  pays more than an adult.
 
 **Slips and the board**
 - Stations share a number only if their adult and child fares match at every stop after both.
+  A group's stations always match, on any service.
 - A service's numbers count up from 1 and fit the board, and stations share only when every window
   is in use.
 - Each service either gets one board or is refused. It's refused only if no numbering could fit, and
@@ -68,25 +91,38 @@ These hold for any file that's accepted.
   at the cells of each row, poster and sheet, before they're written as CSV or HTML.
 - Every journey that costs more than a longer one from the same station is found once, beside the
   cheapest longer one, and no other is. The proof stops at the list that the report is written from.
+- Every pair of stations whose fare a group changes is found once, in line order and with its old
+  and new fares, and no other is. The total is the sum of their adult cuts. This proof stops at the
+  list too.
+
+**What `fit` proposes**
+- Every service fits with the proposed groups, and undoing any one of its own joins would stop that.
+- It splits none of the file's groups, and changes nothing else about the line. It leaves the groups
+  as they are exactly when every service already fits.
+- Each join that it makes or undoes is the allowed one that leaves the lowest total, and the nearest
+  to the first station if several tie.
 
 **The program**
 - Nothing is saved unless every service has a board. The only way that a run changes any file is by
-  one call to Stet's library to replace a whole folder.
+  one call to Stet's library to replace a whole folder. `fit` only reads.
 - No file, however damaged, makes it crash, short of running out of memory or having three billion
-  stations. Working out the slips, the boards and the dearer journeys always finishes.
+  stations. Working out the slips, the boards, the dearer journeys and `fit`'s proposal always
+  finishes.
 
 ## What's only tested
-- Decoding the JSON, which spellings count as the same name, that a valid file is accepted, and
-  what's said about a mistake.
+- Decoding the JSON, which spellings count as the same name, that a valid file is accepted, that
+  overlapping or one-station groups are refused, and what's said about a mistake.
 - Writing every row, poster and sheet as CSV or HTML, and writing the report. Generated lines of up
   to 24 stations, whose cards take up to three sheets, are built. Then every journey in the four
-  files is read back and compared with a separate model.
+  files is read back and compared with a separate model. Those with groups have up to 8 stations.
+- The line that `fit` prints, and that it makes all its joins before it undoes any. On generated
+  lines, its groups are compared with the model's, and its report with that of a file that has them.
 - That a board of the size that a refusal asks for is enough.
 - Which stations share when there's a choice. Two of its steps are proved to prefer the nearest, but
   the choice as a whole isn't.
 - That a kill, a power cut, a failing disk or a second build never leaves old and new files mixed,
   and that a folder with anything else in it when the build starts is left alone.
-- The exit codes, and a build of a line of 300 stations.
+- The exit codes, a build of a line of 300 stations, and `fit` on one of 100.
 
 The pages' text is tested, but their layout hasn't been seen in a browser, so check a print preview.
 Look in particular for a poster whose slip numbers run on to a page that doesn't name the station.
