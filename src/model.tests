@@ -1,6 +1,5 @@
 // Builds generated lines with the real main, reads the saved files back, and compares them with a
 // slow model of SPEC.md and NOTES.md. The model calls none of the program's code.
-import arrays
 import csv
 import server/scenarios { CommandResult, read_file, run_command, write_file }
 import ./main
@@ -126,7 +125,8 @@ fn World.fares(self, from: Int, to: Int) -> [Int; 2] {
     }
   }
 
-  arrays.map([0, 1], who => choices.map(fares => fares[who]).min() else panic("no journey"))
+  lowest = [0, 1].map(who => choices.map(fares => fares[who]).min() else panic("no journey"))
+  [lowest[0], lowest[1]]
 }
 
 fn World.may_share(self, stops: [Int], a: Int, b: Int) -> Bool {
