@@ -1,7 +1,9 @@
 # Notes
 
 ## Open questions about the spec
-None.
+- Should `min_child_yen` apply in full where the adult's fare is below it? The ticket raises any
+  lower half fare to the minimum, but then a child would pay ¥100 where an adult pays ¥80, or rides
+  free. It doesn't mention rule 6, so that rule is kept: the child pays the adult's fare there.
 
 ## Rules that must always hold
 1. The board, the posters and the driver's card show the same whole-yen fare for every journey.
@@ -18,6 +20,8 @@ None.
 8. A group never raises anyone's fare, and its stations can always share a number on any service.
 9. With the groups that `fit` proposes, every service fits, and undoing any one of its joins would
    stop that. It never splits one of the file's groups, and it writes no file.
+10. With the same groups, adding a minimum for children never lowers a child's fare, and never
+    changes an adult's.
 
 ## Other rules
 - The railway is one line, with no branches or loops, so a round trip is two services.
@@ -32,6 +36,10 @@ None.
   chain, so on a flat fare with two windows, four boarding stops get 1, 2, 2, 2.
 - Under `nearest`, a tie rounds up. Where rounding up would pass the adult's fare, a child pays the
   adult's fare.
+- A child's rounded half, of a band's fare or a special one, is raised to `min_child_yen`, which
+  isn't rounded, or to the adult's fare if that's lower. A special fare's own `child_yen` stays as
+  written. The minimum comes before groups, so a group can spread a child's fare that's below it.
+- A minimum can change how many windows a service needs, either way, and so what `fit` proposes.
 - A special fare applies even if it's dearer than the band's, and only to that pair of stations
   unless a group spreads or undercuts it. One whose child fare is above its adult fare is refused.
 - A fare group with an unknown station or only one station is refused, and so are groups that share
