@@ -80,3 +80,20 @@ pub fn ChildRounding.child_fare(self, adult: Yen) -> Yen {
   // Half of 5 yen, rounded up to 10, would be more than the adult pays.
   if goes_up { rounded_down + min(@to_yen, adult - rounded_down) } else { rounded_down }
 }
+
+// The rounded half, raised to the company's minimum, but never past the adult's fare.
+pub fn ChildRounding.raised_child_fare(self, adult: Yen, minimum: Yen) -> Yen {
+  claim result
+    == if @child_fare(adult) >= minimum {
+      @child_fare(adult)
+    } else if minimum <= adult {
+      minimum
+    } else {
+      adult
+    }
+
+  // However high the minimum is, a child pays no less than without it, and no more than an adult.
+  claim @child_fare(adult) <= result <= adult
+
+  max(@child_fare(adult), min(minimum, adult))
+}

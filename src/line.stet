@@ -5,7 +5,7 @@ import ./groups { are_group_fares, group_fares, group_of, in_one_group, is_no_de
 
 pub data Station { name: Text, romaji: Text? = none, km: Km }
 
-// Without a child's fare of its own, a child pays half as usual.
+// Without a child's fare of its own, a child pays half as usual. With one, no minimum applies.
 pub data SpecialFare { adult: Yen, child: Yen? = none } where (child else adult) <= adult
 
 pub data Service { name: Text, stops: List<Size> }
@@ -18,6 +18,7 @@ pub type Line {
   pub readonly bands: List<Band>,
   pub readonly special_fares: Map<(Size, Size), SpecialFare>,  // keyed by `station_pair`
   pub readonly child_rounding: ChildRounding,
+  pub readonly min_child_yen: Yen,
   pub windows: WindowCount,
   pub readonly services: List<Service>,
   pub readonly joins: List<Bool>,  // the fare groups, as ./groups describes
@@ -27,7 +28,8 @@ pub type Line {
   claim is_in_order(@stations) and covers(@bands, @stations)
   claim @services.size >= 1 and every service in @services { can_run(service, @stations.size) }
   claim @joins.size == @stations.size - 1
-  claim @ungrouped_fares == price_journeys(@stations, @bands, @special_fares, @child_rounding)
+  claim @ungrouped_fares
+    == price_journeys(@stations, @bands, @special_fares, @child_rounding, @min_child_yen)
   claim are_group_fares(@grouped_fares, @ungrouped_fares, @joins)
 
 // There are two or more stations, and each is further along the line than those before it.
@@ -70,6 +72,7 @@ pub fn Line.new(
   take bands: List<Band>,
   take special_fares: Map<(Size, Size), SpecialFare>,
   child_rounding: ChildRounding,
+  min_child_yen: Yen,
   windows: WindowCount,
   take services: List<Service>,
   take joins: List<Bool>,
@@ -79,7 +82,7 @@ pub fn Line.new(
   proved require every service in services { can_run(service, stations.size) }
   claim result.stations == stations and result.joins == joins
 
-  ungrouped_fares = price_journeys(stations, bands, special_fares, child_rounding)
+  ungrouped_fares = price_journeys(stations, bands, special_fares, child_rounding, min_child_yen)
   grouped_fares = group_fares(ungrouped_fares, joins)
   Line {
     name,
@@ -87,6 +90,7 @@ pub fn Line.new(
     bands,
     special_fares,
     child_rounding,
+    min_child_yen,
     windows,
     services,
     joins,
@@ -102,6 +106,7 @@ pub spec fn Line.is_regrouping_of(self, other: Line) -> Bool {
     and @bands == other.bands
     and identical(@special_fares, other.special_fares)
     and @child_rounding == other.child_rounding
+    and @min_child_yen == other.min_child_yen
     and @windows == other.windows
     and @services == other.services
 }
@@ -125,19 +130,20 @@ fn price_journeys(
   bands: [Band],
   special_fares: Map<(Size, Size), SpecialFare>,
   child_rounding: ChildRounding,
+  min_child_yen: Yen,
 ) -> FareTable {
   proved require is_in_order(stations) and covers(bands, stations)
   claim is_square(result, stations.size)
 
   List.filled_by(stations.size, from => List.filled_by(stations.size, to => {
     if special_fares.get(station_pair(from, to)) is some(special) {
-      child = special.child else child_rounding.child_fare(special.adult)
+      child = special.child else child_rounding.raised_child_fare(special.adult, min_child_yen)
       return Fare { adult: special.adult, child }
     }
 
     km = (stations[to].km - stations[from].km).abs()
     adult = band_fare(bands, km) else panic("the bands cover the whole line")
-    Fare { adult, child: child_rounding.child_fare(adult) }
+    Fare { adult, child: child_rounding.raised_child_fare(adult, min_child_yen) }
   }))
 }
 
@@ -163,9 +169,10 @@ pub fn Line.ungrouped_fare(self, from: Size, to: Size) -> Fare {
   claim never panics
   claim match @special_fares.get((min(from, to), max(from, to))) {
     some(special) => result.adult == special.adult
-      and result.child == (special.child else @child_rounding.child_fare(special.adult))
+      and result.child
+        == (special.child else @child_rounding.raised_child_fare(special.adult, @min_child_yen))
     none => band_fare(@bands, @distance(from, to)) == result.adult
-      and result.child == @child_rounding.child_fare(result.adult)
+      and result.child == @child_rounding.raised_child_fare(result.adult, @min_child_yen)
   }
 
   claim result.child <= result.adult

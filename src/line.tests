@@ -18,6 +18,20 @@ test "a special fare replaces the band's in both directions, for that pair only"
   expect line.fare(0, 2) == Fare { adult: 180, child: 90 }
 }
 
+test "the minimum raises half of a band's or a special fare, but not a child's own fare" {
+  var line = line_with(km: [0, 1, 2, 3], bands: [(3, 180)], min_child_yen: 100)
+  set_special_fare(edit line, 0, 1, SpecialFare { adult: 150 })
+  set_special_fare(edit line, 0, 2, SpecialFare { adult: 80 })
+  set_special_fare(edit line, 0, 3, SpecialFare { adult: 180, child: 50 })
+  expect line.fare(1, 2) == Fare { adult: 180, child: 100 }
+  expect line.fare(1, 0) == Fare { adult: 150, child: 100 }
+  expect line.fare(2, 0) == Fare { adult: 80, child: 80 }
+  expect line.fare(3, 0) == Fare { adult: 180, child: 50 }
+
+  // A group spreads its lowest fare, even if that's below the minimum.
+  expect line.with_join(2, true).fare(0, each(2, 3)) == Fare { adult: 80, child: 50 }
+}
+
 test "a journey between two groups costs the lowest fare between any of their stations" {
   plain = line_with(km: [0, 3, 5, 9, 13], bands: [(3, 180), (6, 250), (9, 330), (13, 420)])
   line = plain.with_join(1, true).with_join(3, true)

@@ -21,6 +21,7 @@ data LineFile is Json {
   special_fares: List<SpecialEntry> = [],
   fare_groups: List<GroupEntry> = [],
   child_rounding: ChildRounding,
+  min_child_yen: Yen = 0,
   services: List<ServiceEntry>,
 }
 
@@ -57,6 +58,7 @@ fn line_from(file: LineFile) -> Line {
     result.name == file.name
       and result.bands == file.bands
       and result.child_rounding == file.child_rounding
+      and result.min_child_yen == file.min_child_yen
       and result.windows == file.windows
       and result.stations.size == file.stations.size
       and every at, station in result.stations {
@@ -118,6 +120,7 @@ fn line_from(file: LineFile) -> Line {
     bands: file.bands,
     special_fares: read_special_fares(file.special_fares, positions),
     child_rounding: file.child_rounding,
+    min_child_yen: file.min_child_yen,
     windows: file.windows,
     services: read_services(file.services, positions),
     joins: read_groups(file.fare_groups, positions),

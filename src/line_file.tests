@@ -129,6 +129,17 @@ test "a value of the wrong kind is refused with its place" {
     == `line 1: "name": must be one line of text, and not blank`
 }
 
+fn with_minimum(yen: Str) -> Text {
+  valid.replace(`"windows"`, "\"min_child_yen\": {yen}, \"windows\"")
+}
+
+test "the minimum for children is an amount of yen, and 0 if it's left out" {
+  expect parse(with_minimum("135")).min_child_yen == 135
+  expect parse(with_minimum("0")) == parse(valid)
+  expect outcome(with_minimum("-10")) == `line 1: "min_child_yen": can't be negative`
+  expect outcome(with_minimum("99.5")) == `line 1: "min_child_yen": must be a whole number`
+}
+
 test "a file that isn't in the format is refused" {
   expect mistake_with("special_fares", "special")
     == "line 4: the name at column 1 isn't allowed here. Did you mean special_fares?"

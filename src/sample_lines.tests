@@ -9,6 +9,7 @@ pub fn line_with(
   bands: [(Km, Yen)],
   windows: WindowCount = 10,
   other_services: [Service] = [],
+  min_child_yen: Yen = 0,
 ) -> Line {
   Line(
     name: "Test Line",
@@ -16,6 +17,7 @@ pub fn line_with(
     bands: bands.map(((up_to_km, yen)) => Band { up_to_km, yen }),
     special_fares: Map(),
     child_rounding: ChildRounding { round: :up, to_yen: 10 },
+    min_child_yen: min_child_yen,
     windows: windows,
     services: [Service { name: "Local", stops: List.filled_by(km.size, at => at) }]
       + other_services,
@@ -28,8 +30,8 @@ pub fn with_station(line: Line, at: Size, station: Station) -> Line {
   var stations = line.stations
   stations[at] = station
   Line(
-    line.name, stations, line.bands, line.special_fares, line.child_rounding, line.windows,
-    line.services, line.joins,
+    line.name, stations, line.bands, line.special_fares, line.child_rounding, line.min_child_yen,
+    line.windows, line.services, line.joins,
   )
 }
 
@@ -37,8 +39,8 @@ pub fn set_special_fare(edit line: Line, from: Size, to: Size, fare: SpecialFare
   var special_fares = line.special_fares
   special_fares[station_pair(from, to)] = fare
   line = Line(
-    line.name, line.stations, line.bands, special_fares, line.child_rounding, line.windows,
-    line.services, line.joins,
+    line.name, line.stations, line.bands, special_fares, line.child_rounding, line.min_child_yen,
+    line.windows, line.services, line.joins,
   )
 }
 
