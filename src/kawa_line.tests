@@ -1,4 +1,5 @@
-// The owner's worked examples of fare groups, run through the real main.
+// The owner's worked examples of fare groups and the minimum for children, run through the real
+// main.
 import server/scenarios { CommandResult, read_file, run_command }
 import ./main
 
@@ -8,6 +9,7 @@ data Kawa {
   names: List<Text> = ["A", "B", "C", "D", "E", "F"],
   groups: List<(Text, Text)> = [],
   special_fares: Text = "",
+  min_child_yen: Text? = none,
   runs_up: Bool = true,
 }
 
@@ -15,13 +17,14 @@ fn Kawa.file(self) -> Text {
   stops = @names[..@km.size].map(name => "\"{name}\"")
   stations = List.filled_by(@km.size, at => "\{\"name\": {stops[at]}, \"km\": {@km[at]}}")
   groups = @groups.map(((from, to)) => "\{\"from\": \"{from}\", \"to\": \"{to}\"}")
+  minimum = if @min_child_yen is some(yen) { "\"min_child_yen\": {yen}," } else { "" }
   up = ", \{\"name\": \"Up\", \"stops\": [{stops.reversed().join(", ")}]}"
   """
     \{"name": "Kawa Line", "windows": {@windows}, "stations": [{stations.join(", ")}],
     "bands": [\{"up_to_km": 3, "yen": 180}, \{"up_to_km": 6, "yen": 250},
       \{"up_to_km": 9, "yen": 330}, \{"up_to_km": 12, "yen": 420}, \{"up_to_km": 15, "yen": 520}],
     "special_fares": [{@special_fares}], "fare_groups": [{groups.join(", ")}],
-    "child_rounding": \{"round": "up", "to_yen": 10},
+    "child_rounding": \{"round": "up", "to_yen": 10}, {minimum}
     "services": [\{"name": "Down", "stops": [{stops.join(", ")}]}{if @runs_up { up } else { "" }}]}
     """
 }
@@ -263,4 +266,159 @@ test "fit can make the whole line one group" with scenarios {
     """
   line = Kawa { km: [0, 3, 7, 12], windows: 1 }
   line.expect_result("fit line.json", CommandResult { stdout })
+}
+
+fn kawa_with_minimum(yen: Str) -> Kawa {
+  Kawa { km: [0, 3, 5, 9, 13], min_child_yen: yen, runs_up: false }
+}
+
+test "a group's lowest child fare is a raised one" with scenarios {
+  stdout = """
+    Kawa Line
+    5 stations, 20 journeys, 3 windows
+
+    Slip numbers for Down
+      1  A
+      2  B, C
+      3  D
+
+    Fare groups
+      B to C
+
+    Fares cut by groups: ¥160 in all
+      Between A and C: adult ¥250 to ¥180, child ¥130 to ¥100
+      Between B and E: adult ¥420 to ¥330, child ¥210 to ¥170
+
+    Journeys that cost more than a longer one
+      From C, adult: ¥250 to D (4.0 km), but ¥180 to A (5.0 km)
+      From C, child: ¥130 to D (4.0 km), but ¥100 to A (5.0 km)
+
+    """
+  line = Kawa { ..kawa_with_minimum("100"), groups: [("B", "C")] }
+  line.expect_result("build line.json fares", CommandResult { stdout })
+}
+
+test "the minimum isn't rounded, and raises half of a special fare too" with scenarios {
+  stdout = """
+    Kawa Line
+    5 stations, 20 journeys, 4 windows
+
+    Slip numbers for Down
+      1  A
+      2  B
+      3  C
+      4  D
+
+    Journeys that cost more than a longer one
+      From A, adult: ¥250 to C (5.0 km), but ¥200 to E (13.0 km)
+      From A, adult: ¥330 to D (9.0 km), but ¥200 to E (13.0 km)
+      From A, child: ¥170 to D (9.0 km), but ¥135 to E (13.0 km)
+      From E, adult: ¥420 to B (10.0 km), but ¥200 to A (13.0 km)
+      From E, adult: ¥330 to C (8.0 km), but ¥200 to A (13.0 km)
+      From E, adult: ¥250 to D (4.0 km), but ¥200 to A (13.0 km)
+      From E, child: ¥210 to B (10.0 km), but ¥135 to A (13.0 km)
+      From E, child: ¥170 to C (8.0 km), but ¥135 to A (13.0 km)
+
+    """
+  special_fares = `{"between": ["A", "E"], "yen": 200}`
+  line = Kawa { ..kawa_with_minimum("135"), windows: 4, special_fares }
+  line.expect_result("check line.json", CommandResult { stdout })
+}
+
+test "a child's own fare stays below the minimum, and a group spreads it" with scenarios {
+  stdout = """
+    Kawa Line
+    5 stations, 20 journeys, 3 windows
+
+    Slip numbers for Down
+      1  A
+      2  B, C
+      3  D
+
+    Fare groups
+      B to C
+
+    Fares cut by groups: ¥160 in all
+      Between A and C: adult ¥250 to ¥180, child ¥130 to ¥50
+      Between B and E: adult ¥420 to ¥330, child ¥210 to ¥170
+
+    Journeys that cost more than a longer one
+      From B, child: ¥100 to C (2.0 km), but ¥50 to A (3.0 km)
+      From C, adult: ¥250 to D (4.0 km), but ¥180 to A (5.0 km)
+      From C, child: ¥100 to B (2.0 km), but ¥50 to A (5.0 km)
+      From C, child: ¥130 to D (4.0 km), but ¥50 to A (5.0 km)
+
+    """
+  special_fares = `{"between": ["A", "B"], "yen": 180, "child_yen": 50}`
+  line = Kawa { ..kawa_with_minimum("100"), groups: [("B", "C")], special_fares }
+  line.expect_result("check line.json", CommandResult { stdout })
+}
+
+// A and B can share its one window only if a child's half fare from A to C stays at ¥90.
+fn short_kawa_with_minimum(yen: Str) -> Kawa {
+  special_fares = `{"between": ["B", "C"], "yen": 180, "child_yen": 90}`
+  Kawa { ..kawa_with_minimum(yen), km: [0, 1, 3], windows: 1, special_fares }
+}
+
+test "a minimum can stop two stations from sharing" with scenarios {
+  stdout = """
+    Kawa Line
+    3 stations, 6 journeys, 1 window
+
+    Too few windows for Down: it needs 2
+      No two of these can share a number: A, B
+
+    Journeys that cost more than a longer one
+      From B, child: ¥100 to A (1.0 km), but ¥90 to C (2.0 km)
+
+    """
+  stderr =
+    "fareboard: the board has too few windows for Down. Try `fareboard fit` for fare groups\n"
+  line = short_kawa_with_minimum("100")
+  line.expect_result("check line.json", CommandResult { exit_code: 1, stdout, stderr })
+}
+
+test "fit works from the raised fares" with scenarios {
+  stdout = """
+    "fare_groups": [\{"from": "A", "to": "B"}]
+
+    Kawa Line
+    3 stations, 6 journeys, 1 window
+
+    Slip numbers for Down
+      1  A, B
+
+    Fare groups
+      A to B
+
+    Fares cut by groups: ¥0 in all
+      Between A and C: adult ¥180 to ¥180, child ¥100 to ¥90
+
+    Journeys that cost more than a longer one
+      From A, child: ¥100 to B (1.0 km), but ¥90 to C (3.0 km)
+      From B, child: ¥100 to A (1.0 km), but ¥90 to C (2.0 km)
+
+    """
+  short_kawa_with_minimum("100").expect_result("fit line.json", CommandResult { stdout })
+}
+
+test "a minimum of 0 raises nothing" with scenarios {
+  stdout = """
+    Kawa Line
+    3 stations, 6 journeys, 1 window
+
+    Slip numbers for Down
+      1  A, B
+
+    No journey costs more than a longer one.
+
+    """
+  short_kawa_with_minimum("0").expect_result("check line.json", CommandResult { stdout })
+}
+
+test "a negative or fractional minimum is a mistake" with scenarios {
+  (yen, problem) = each(("-10", "can't be negative"), ("99.5", "must be a whole number"))
+  stderr = "fareboard: line 5: \"min_child_yen\": {problem}\n"
+  line = Kawa { ..kawa_with_minimum(yen), windows: 4 }
+  line.expect_result("check line.json", CommandResult { exit_code: 1, stderr })
 }
