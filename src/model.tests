@@ -13,10 +13,11 @@ type Way = up | down | nearest
 const prices = [0, 175, 180, 250]
 const band_ends_in_km = [2, 5, 9, 14, 20, 27, 35, 48]
 const units = [1, 5, 10, 200]
+const minimums = [0, 89, 103, 178]  // The last is above one of the prices that aren't free.
 
 data Stop { half_km_from_last: Few, is_skipped: Bool }
 data Special { one: FarPlace, other: FarPlace, price: Few, child_quarters: Few? }
-data Tariff { band_prices: [Few; 8], way: Way, unit: Few }
+data Tariff { band_prices: [Few; 8], way: Way, unit: Few, minimum: Few? }
 data Span { first: Int, last: Int }
 
 data World {
@@ -81,11 +82,12 @@ fn World.file(self) -> Text {
   // The file names the groups, and the ends of each, against the line's order.
   spans = @groups.reversed().map(span => "\{\"from\": \"S{span.last}\", \"to\": \"S{span.first}\"}")
   groups = if spans.is_empty() { "" } else { "\"fare_groups\": [{spans.join(",")}]," }
+  minimum = @tariff.minimum.map(at => "\"min_child_yen\": {minimums[at]},") else ""
 
   """
     \{"name": "Model", "windows": {@windows}, "stations": [{stations.join(",")}],
     "bands": [{bands.join(",")}], "special_fares": [{specials.join(",")}], {groups}
-    "child_rounding": \{"round": "{@tariff.way.name}", "to_yen": {units[@tariff.unit]}},
+    "child_rounding": \{"round": "{@tariff.way.name}", "to_yen": {units[@tariff.unit]}}, {minimum}
     "services": [{services.join(",")}]}
     """
 }
@@ -101,15 +103,23 @@ fn World.half(self, adult: Int) -> Int {
   })
 }
 
+// A half that's below the minimum goes up a yen at a time, until it reaches that or the adult's.
+fn World.raised_half(self, adult: Int) -> Int {
+  var yen = @half(adult)
+  at = @tariff.minimum else return yen
+  while yen < minimums[at] and yen < adult { yen += 1 }
+  yen
+}
+
 // The adult's fare and then the child's.
 fn World.ungrouped_fares(self, from: Int, to: Int) -> [Int; 2] {
   if @valid_specials().first_where(special => special.joins(from, to)) is some(special) {
-    return [prices[special.price], special.child() else @half(prices[special.price])]
+    return [prices[special.price], special.child() else @raised_half(prices[special.price])]
   }
 
   length = @length(from, to)
   adult = prices[@tariff.band_prices[band_ends_in_km.count(end => 10 * end < length)]]
-  [adult, @half(adult)]
+  [adult, @raised_half(adult)]
 }
 
 fn World.group_of(self, at: Int) -> Span {
