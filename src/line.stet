@@ -235,3 +235,33 @@ pub proof fn group_has_one_fare(line: Line, one: Size, other: Size) {
   require in_one_group(line.joins, one, other)
   claim every to in 0..line.stations.size { line.fare(one, to) == line.fare(other, to) }
 }
+
+// Everything that sets a fare is the same, but for the minimum.
+spec fn Line.is_priced_like(self, other: Line) -> Bool {
+  @stations == other.stations
+    and @bands == other.bands
+    and identical(@special_fares, other.special_fares)
+    and @child_rounding == other.child_rounding
+    and @joins == other.joins
+}
+
+// Adding a minimum, or raising one, lowers no child's fare and changes no adult's, whatever the
+// groups are.
+pub proof fn minimum_only_raises_child_fares(line: Line, raised: Line, from: Size, to: Size) {
+  require raised.is_priced_like(line), raised.min_child_yen >= line.min_child_yen
+  require from < line.stations.size, to < line.stations.size, from != to
+  claim raised.fare(from, to).adult == line.fare(from, to).adult
+  claim raised.fare(from, to).child >= line.fare(from, to).child
+
+  prove every one in 0..line.stations.size {
+    every other in 0..line.stations.size {
+      raised.ungrouped_fare(one, other).adult == line.ungrouped_fare(one, other).adult
+        and raised.ungrouped_fare(one, other).child >= line.ungrouped_fare(one, other).child
+    }
+  }
+
+  fare_is_lowest(line, from, to, :adult)
+  fare_is_lowest(raised, from, to, :adult)
+  fare_is_lowest(line, from, to, :child)
+  fare_is_lowest(raised, from, to, :child)
+}
