@@ -51,6 +51,7 @@ pub fn find_cuts(line: Line) -> List<Cut> {
       and every cut in cuts { is_real(cut, line) and cut.earlier < earlier }
 
     for later in earlier + 1..line.stations.size {
+      // The cuts so far are real and in order, and all come before this pair.
       invariant is_in_line_order(cuts) and every cut in cuts { is_real(cut, line) }
       invariant every cut in cuts {
         cut.earlier < earlier or (cut.earlier == earlier and cut.later < later)

@@ -192,6 +192,7 @@ fn number_stops(partners: [Size?]) -> List<Int> {
 
   var numbers = List<Int>(), issued = 0
   for stop, partner in partners {
+    // One number has been issued for each stop so far that has no partner.
     invariant issued == partners[..stop].count(each => each is none)
     invariant every number in numbers { 1 <= number <= issued }
 
