@@ -48,7 +48,8 @@ proposal isn't always the cheapest possible.** A hundred stations take about hal
 about half a minute.
 
 ## Describing a line
-[examples/yamabuki.json](examples/yamabuki.json) has every field but `fare_groups`.
+[examples/yamabuki.json](examples/yamabuki.json) has every field but `fare_groups` and
+`min_child_yen`.
 
 | Field | Meaning |
 |-|-|
@@ -59,21 +60,25 @@ about half a minute.
 | `special_fares` | Optional. Each sets the `yen` `between` two stations, in both directions, and may set a `child_yen`. |
 | `fare_groups` | Optional. Each prices the stations `from` one `to` another as one, with all between. A journey costs the lowest band or special fare between any station of its origin's group and any other of its destination's, for adults and for children separately. Groups can't overlap. |
 | `child_rounding` | A child pays half, and `round` takes that `up`, `down` or to the `nearest` multiple of `to_yen`. |
+| `min_child_yen` | Optional. With `"min_child_yen": 100`, a child's rounded half of a band's or a special fare is raised to ¥100 if it's less. The minimum itself isn't rounded. **Where an adult pays less than the minimum, a child pays the adult's fare.** A special fare's own `child_yen` stays as written, even below the minimum, and a group can spread it to other journeys. |
 | `services` | Each has a `name` and its `stops` in order. It runs one way, and may skip stations. |
 
 ## What's proved
 These hold for any file that's accepted.
 
 **The line and its fares**
-- The line has the stations, bands, special fares, rounding, windows and services that were decoded
-  from the file. Its bands cover it, and each service runs one way between two or more of its
-  stations. No two stations, and no two services, have the same name.
+- The line has the stations, bands, special fares, rounding, minimum, windows and services that were
+  decoded from the file. Its bands cover it, and each service runs one way between two or more of
+  its stations. No two stations, and no two services, have the same name.
 - Two neighbours are in one group exactly when one of the file's groups reaches across both.
 - Every journey has an ungrouped fare: its special fare, or else its distance band's. A child's is
-  the special fare for children if there is one, or else the rounded half.
+  the special fare for children if there is one, or else the rounded half. A half that's below the
+  minimum is raised to it, or to the adult's fare if that's lower.
 - A journey costs the lowest ungrouped fare between its two stations' groups, or within their one
   group, for adults and children separately. So a group never raises anyone's fare. A child never
   pays more than an adult.
+- On the same line with the same groups, adding a minimum or raising it never lowers a child's fare,
+  and never changes an adult's. (It can change which groups `fit` proposes.)
 
 **Slips and the board**
 - Stations share a number only if their adult and child fares match at every stop after both.
@@ -87,8 +92,8 @@ These hold for any file that's accepted.
 
 **What's shown**
 - For every journey on every service, the board's row, the station's poster and the driver's card
-  hold the same fare, and the same slip number. That covers every sheet of a card. The proof stops
-  at the cells of each row, poster and sheet, before they're written as CSV or HTML.
+  hold the same fare, and the same slip number. That covers raised fares, and every sheet of a card.
+  The proof stops at the cells of each row, poster and sheet, before they're written as CSV or HTML.
 - Every journey that costs more than a longer one from the same station is found once, beside the
   cheapest longer one, and no other is. The proof stops at the list that the report is written from.
 - Every pair of stations whose fare a group changes is found once, in line order and with its old
