@@ -64,48 +64,52 @@ about half a minute.
 | `services` | Each has a `name` and its `stops` in order. It runs one way, and may skip stations. |
 
 ## What's proved
-These hold for any file that's accepted.
+The proofs about fares and slips start once the file's JSON has been decoded. They stop at the table
+cells and lists that the CSV, the pages and the report are written from. That decoding and writing
+are right is only tested.
 
 **The line and its fares**
 - The line has the stations, bands, special fares, rounding, minimum, windows and services that were
   decoded from the file. Its bands cover it, and each service runs one way between two or more of
   its stations. No two stations, and no two services, have the same name.
-- Two neighbours are in one group exactly when one of the file's groups reaches across both.
-- Every journey has an ungrouped fare: its special fare, or else its distance band's. A child's is
-  the special fare for children if there is one, or else the rounded half. A half that's below the
-  minimum is raised to it, or to the adult's fare if that's lower.
+- Two neighbouring stations are priced as one if the file puts them in one group, and not otherwise.
+- Before groups, every journey costs its special fare, or else its distance band's. That's its
+  *ungrouped* fare. A child's is the special fare's `child_yen` if it has one, or else the rounded
+  half. A half that's below the minimum is raised to it, or to the adult's fare if that's lower.
 - A journey costs the lowest ungrouped fare between its two stations' groups, or within their one
   group, for adults and children separately. So a group never raises anyone's fare. A child never
   pays more than an adult.
 - On the same line with the same groups, adding a minimum or raising it never lowers a child's fare,
-  and never changes an adult's. (It can change which groups `fit` proposes.)
+  and never changes an adult's. But a service may then need more windows, and new groups from `fit`
+  can cut either fare.
 
 **Slips and the board**
 - Stations share a number only if their adult and child fares match at every stop after both.
   A group's stations always match, on any service.
 - A service's numbers count up from 1 and fit the board, and stations share only when every window
   is in use.
-- Each service either gets one board or is refused. It's refused only if no numbering could fit, and
-  then more stops are found than there are windows, no two of which can share.
+- Each service either gets one board or is refused. It's refused only if no numbering could fit. The
+  stops that a refusal lists outnumber the windows, and no two of them can share a number.
 - Wherever a passenger boards and leaves, the window with their slip's number shows their own fare.
   A window is dark until its number has been issued.
 
 **What's shown**
 - For every journey on every service, the board's row, the station's poster and the driver's card
   hold the same fare, and the same slip number. That covers raised fares, and every sheet of a card.
-  The proof stops at the cells of each row, poster and sheet, before they're written as CSV or HTML.
-- Every journey that costs more than a longer one from the same station is found once, beside the
-  cheapest longer one, and no other is. The proof stops at the list that the report is written from.
+- Every journey that costs more than a longer one from the same station is found, and no other is.
+  Adults' and children's fares are checked separately, and each is listed once, beside the cheapest
+  longer journey.
 - Every pair of stations whose fare a group changes is found once, in line order and with its old
-  and new fares, and no other is. The total is the sum of their adult cuts. This proof stops at the
-  list too.
+  and new fares, and no other is. The total is the sum of their adult cuts.
 
 **What `fit` proposes**
 - Every service fits with the proposed groups, and undoing any one of its own joins would stop that.
 - It splits none of the file's groups, and changes nothing else about the line. It leaves the groups
   as they are exactly when every service already fits.
-- Each join that it makes or undoes is the allowed one that leaves the lowest total, and the nearest
-  to the first station if several tie.
+- Each join that it makes or undoes should be the one that leaves the lowest total cut, and the
+  nearest to the first station if several tie. Only part of that is proved: given a total for each
+  allowed choice, it picks the right one. That those totals are right, and that it then acts on its
+  pick, are only tested.
 
 **The program**
 - Nothing is saved unless every service has a board. The only way that a run changes any file is by
@@ -120,8 +124,9 @@ These hold for any file that's accepted.
 - Writing every row, poster and sheet as CSV or HTML, and writing the report. Generated lines of up
   to 24 stations, whose cards take up to three sheets, are built. Then every journey in the four
   files is read back and compared with a separate model. Those with groups have up to 8 stations.
-- The line that `fit` prints, and that it makes all its joins before it undoes any. On generated
-  lines, its groups are compared with the model's, and its report with that of a file that has them.
+- The line that `fit` prints, that each of its steps is the cheapest, and that it makes all its joins
+  before it undoes any. On generated lines, its groups are compared with the model's, and its report
+  with that of a file that has them.
 - That a board of the size that a refusal asks for is enough.
 - Which stations share when there's a choice. Two of its steps are proved to prefer the nearest, but
   the choice as a whole isn't.
