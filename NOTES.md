@@ -1,9 +1,7 @@
 # Notes
 
 ## Open questions about the spec
-- Should `min_child_yen` apply in full where the adult's fare is below it? The ticket raises any
-  lower half fare to the minimum, but then a child would pay ¥100 where an adult pays ¥80, or rides
-  free. It doesn't mention rule 6, so that rule is kept: the child pays the adult's fare there.
+None.
 
 ## Rules that must always hold
 1. The board, the posters and the driver's card show the same whole-yen fare for every journey.
@@ -15,7 +13,7 @@
 4. A service never uses more numbers than the board has windows. Stations share only when there are
    too few, and a service is refused only if no numbering could fit.
 5. Any journey that costs more than a longer one from the same station is reported.
-6. A child never pays more than an adult.
+6. A child never pays more than an adult, even where that leaves them below the minimum.
 7. Old and new fares are never mixed in the output folder.
 8. A group never raises anyone's fare, and its stations can always share a number on any service.
 9. With the groups that `fit` proposes, every service fits, and undoing any one of its joins would

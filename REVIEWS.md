@@ -1,4 +1,6 @@
 # Reviews
+The owner has since answered questions 1 to 7 below, and NOTES.md and README.md have the rules that
+now hold.
 
 ## 2027-01-09, of c46821a (after the minimum child fare)
 **No bug found.**
