@@ -7,17 +7,18 @@ import ./read_back { Page, read_pages }
 
 // There are few choices, so that fares often match and distances often tie or end on a band's edge.
 type Few = Int where 0 <= it <= 3
+type Minimum = Int where 0 <= it <= 5
 type Place = Int where 0 <= it <= 7
 type FarPlace = Int where 0 <= it <= 23
 type Way = up | down | nearest
 const prices = [0, 175, 180, 250]
 const band_ends_in_km = [2, 5, 9, 14, 20, 27, 35, 48]
 const units = [1, 5, 10, 200]
-const minimums = [0, 89, 103, 178]  // The last is above one of the prices that aren't free.
+const minimums = [0, 89, 103, 178, 180, 1000]  // The last three reach some prices that aren't free.
 
 data Stop { half_km_from_last: Few, is_skipped: Bool }
 data Special { one: FarPlace, other: FarPlace, price: Few, child_quarters: Few? }
-data Tariff { band_prices: [Few; 8], way: Way, unit: Few, minimum: Few? }
+data Tariff { band_prices: [Few; 8], way: Way, unit: Few, minimum: Minimum? }
 data Span { first: Int, last: Int }
 
 data World {
@@ -209,7 +210,30 @@ fn World.cuts(self) -> List<(Text, Int)> {
 
 fn World.total_cut(self) -> Int { @cuts().sum(cut => cut.1) }
 
-// The two sections come just before the last, if there's any group.
+// The section on journeys where a child pays the adult's fare, if there are any.
+fn World.minimum_notice(self) -> Text? {
+  minimum = minimums[try @tariff.minimum]
+  var journeys = 0
+  for from in 0..@size() {
+    for to in 0..@size() {
+      if to == from { continue }
+      [adult, child] = @fares(from, to)
+      if adult == child and adult > 0 and adult <= minimum { journeys += 1 }
+    }
+  }
+
+  if journeys == 0 { return none }
+  "With a minimum of ¥{minimum.with_commas()}, a child pays the adult's fare on {journeys} journeys."
+}
+
+// It comes just before the last section, and nothing else mentions the minimum.
+fn World.expect_minimum_notice(self, report: Str) {
+  expect report.count("minimum") == if @minimum_notice() is none { 0 } else { 1 }
+  sections = report.split_text("\n\n")
+  if @minimum_notice() is some(notice) { expect sections[sections.size - 2] == notice }
+}
+
+// If there's any group, the two sections come just before the last, or the one on the minimum.
 fn World.expect_groups(self, report: Str) {
   if @groups.is_empty() {
     expect not report.lower_ascii().contains("groups")
@@ -217,11 +241,12 @@ fn World.expect_groups(self, report: Str) {
   }
 
   sections = report.split_text("\n\n")
+  end = sections.size - if @minimum_notice() is none { 1 } else { 2 }
   names = @groups.map(span => "\n  S{span.first} to S{span.last}").join("")
   cuts = @cuts().map(cut => cut.0).join("")
   heading = "Fares cut by groups: ¥{@total_cut().with_commas()} in all"
-  expect sections[sections.size - 3] == "Fare groups{names}"
-  expect "{sections[sections.size - 2]}\n"
+  expect sections[end - 2] == "Fare groups{names}"
+  expect "{sections[end - 1]}\n"
     == if cuts.is_empty() { "Groups cut no fare.\n" } else { "{heading}\n{cuts}" }
 }
 
@@ -338,6 +363,7 @@ fn World.expect_refusals(self, report: Str) -> Int {
 fn World.build(self) -> Bool {
   result = run_command("build line.json out")
   @expect_anomalies(result.stdout)
+  @expect_minimum_notice(result.stdout)
   @expect_groups(result.stdout)
   if result.exit_code == 0 {
     expect saved("report.txt") == result.stdout
