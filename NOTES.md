@@ -20,6 +20,8 @@ None.
    stop that. It never splits one of the file's groups, and it writes no file.
 10. With the same groups, adding a minimum for children never lowers a child's fare, and never
     changes an adult's.
+11. Whenever the minimum leaves a child paying an adult's fare of more than ¥0, the report says so,
+    with the right count.
 
 ## Other rules
 - The railway is one line, with no branches or loops, so a round trip is two services.

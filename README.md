@@ -63,6 +63,14 @@ about half a minute.
 | `min_child_yen` | Optional. With `"min_child_yen": 100`, a child's rounded half of a band's or a special fare is raised to ¥100 if it's less. The minimum itself isn't rounded. **Where an adult pays less than the minimum, a child pays the adult's fare.** A special fare's own `child_yen` stays as written, even below the minimum, and a group can spread it to other journeys. |
 | `services` | Each has a `name` and its `stops` in order. It runs one way, and may skip stations. |
 
+A mistyped minimum can charge children full fare. So every report, including `fit`'s, has a line like
+this just before its last section, unless the count is 0:
+
+    With a minimum of ¥1,000, a child pays the adult's fare on 6 journeys.
+
+It counts each journey whose adult and child fares, after groups, are equal, above ¥0 and no more than
+the minimum, whatever made them so. Each direction counts.
+
 ## What's proved
 The proofs about fares and slips start once the file's JSON has been decoded. They stop at the table
 cells and lists that the CSV, the pages and the report are written from. That decoding and writing

@@ -2,6 +2,7 @@
 import ./anomalies { Anomaly, find_anomalies, is_real, misses_nothing, repeats_nothing }
 import ./board { Board, is_right }
 import ./cuts { Cut, are_cuts_on, find_cuts }
+import ./full_fares { count_full_fares, full_fares_on }
 import ./line { Line, Service }
 import ./slips { assign_slips, fits_board, no_numbering_fits, outnumber_windows }
 
@@ -13,6 +14,7 @@ pub data Plan {
   boards: List<Board>,
   misfits: List<Misfit>,
   cuts: List<Cut>,
+  full_fare_count: i128,
   anomalies: List<Anomaly>,
 }
 
@@ -21,6 +23,7 @@ pub spec fn is_plan_for(plan: Plan, line: Line) -> Bool {
     and (every board in plan.boards { is_right(board, line) })
     and (every misfit in plan.misfits { outnumber_windows(line, misfit.service, misfit.apart) })
     and are_cuts_on(plan.cuts, line)
+    and plan.full_fare_count == full_fares_on(line)
     and (every found in plan.anomalies { is_real(found, line) })
     and (every from in 0..line.stations.size { misses_nothing(plan.anomalies, line, from) })
     and repeats_nothing(plan.anomalies)
@@ -55,5 +58,11 @@ pub fn make_plan(line: Line) -> Plan {
     }
   }
 
-  Plan { boards, misfits, cuts: find_cuts(line), anomalies: find_anomalies(line) }
+  Plan {
+    boards,
+    misfits,
+    cuts: find_cuts(line),
+    full_fare_count: count_full_fares(line),
+    anomalies: find_anomalies(line),
+  }
 }

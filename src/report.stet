@@ -22,6 +22,7 @@ pub fn report(line: Line, plan: Plan) -> Text {
     sections.append([name_groups(line), list_cuts(line, plan.cuts)])
   }
 
+  if plan.full_fare_count > 0 { sections.push(minimum_notice(line, plan.full_fare_count)) }
   sections.push(list_anomalies(line, plan.anomalies))
   sections.join("\n")
 }
@@ -77,6 +78,13 @@ fn list_cuts(line: Line, cuts: [Cut]) -> Text {
   }
 
   text
+}
+
+// A fare is the same in both directions, so there's never just one journey.
+fn minimum_notice(line: Line, count: i128) -> Text {
+  minimum = yen_text(line.min_child_yen)
+  journeys = count.text().with_commas()
+  "With a minimum of {minimum}, a child pays the adult's fare on {journeys} journeys.\n"
 }
 
 fn list_anomalies(line: Line, anomalies: [Anomaly]) -> Text {

@@ -29,3 +29,8 @@ grep -q '^Up,300,S1,,adult,100\(,200\)\{19\}.$' fares/board.csv
 [ "$(grep -c '<section' fares/driver-cards.html)" -eq 60 ]
 [ "$(grep -o '<b>200</b><br>100<' fares/driver-cards.html | wc -l)" -eq 89698 ]
 grep -qF '<tr><th>S1</th><td><b>100</b><br>50</td><td><b>200</b>' fares/driver-cards.html
+
+# With a minimum that's above every fare, every journey is counted.
+sed 's/"windows"/"min_child_yen": 1000, &/' line.json > mistyped.json
+"$PROGRAM" check mistyped.json > report
+grep -qxF "With a minimum of ¥1,000, a child pays the adult's fare on 89,700 journeys." report
