@@ -109,6 +109,9 @@ are right is only tested.
   longer journey.
 - Every pair of stations whose fare a group changes is found once, in line order and with its old
   and new fares, and no other is. The total is the sum of their adult cuts.
+- The count of journeys on which a child pays the adult's fare is exactly as described above. It
+  includes each one where they'd pay less with a lower minimum, or none. That the report then prints
+  it is only tested.
 
 **What `fit` proposes**
 - Every service fits with the proposed groups, and undoing any one of its own joins would stop that.

@@ -1,6 +1,6 @@
 // Counts the journeys on which a child pays the adult's fare, and that's no more than the minimum.
 // There may be many if the minimum was mistyped.
-import ./line { Line }
+import ./line { Line, fare_is_lowest }
 
 spec fn is_full_fare(line: Line, from: Int, to: Int) -> Bool {
   0 <= from < line.stations.size
@@ -41,4 +41,20 @@ fn count_from(line: Line, from: Size) -> Size {
   }
 
   count
+}
+
+// If a child pays the adult's fare, and would pay less with a lower minimum or none, then that
+// journey is counted, whatever the groups are.
+pub proof fn no_full_fare_goes_unreported(line: Line, lower: Line, from: Size, to: Size) {
+  require line.is_priced_like(lower), from < line.stations.size, to < line.stations.size, from != to
+  require lower.fare(from, to).child < line.fare(from, to).child
+  require line.fare(from, to).child == line.fare(from, to).adult
+  claim is_full_fare(line, from, to) and full_fares_on(line) > 0
+
+  fare_is_lowest(lower, from, to, :child)
+  fare_is_lowest(line, from, to, :child)
+  prove is_full_fare(line, from, to)
+  prove range_list(0, line.stations.size)[to] == to
+  prove full_fares_from(line, from) > 0
+  prove range_list(0, line.stations.size)[from] == from
 }

@@ -237,7 +237,7 @@ pub proof fn group_has_one_fare(line: Line, one: Size, other: Size) {
 }
 
 // Everything that sets a fare is the same, but for the minimum.
-spec fn Line.is_priced_like(self, other: Line) -> Bool {
+pub spec fn Line.is_priced_like(self, other: Line) -> Bool {
   @stations == other.stations
     and @bands == other.bands
     and identical(@special_fares, other.special_fares)
