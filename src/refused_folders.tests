@@ -8,6 +8,9 @@ const example: Str = embed "../examples/yamabuki.json"
 
 // The program's own user and group are both 0.
 const staff = 50
+const colleague = 1001
+
+type Mode = Int where 0 <= it <= 0o7777
 
 const advice = "One possible cause: a folder shared with another group can't be replaced. Build into a new folder"
 
@@ -31,6 +34,11 @@ fn set_access(folder: Path, user: Int, group: Int, mode: Int) {
   })
 }
 
+// Root ignores modes, so it can look at any folder.
+fn set_root_rights(is_root: Bool) {
+  main_host().edit_disk((edit disk) => { disk.ignores_modes = is_root })
+}
+
 // Everything below `parent`, with its identity, permissions and contents.
 fn snapshot(parent: Path) -> List<Text> {
   main_host().run_function(() => {
@@ -50,5 +58,54 @@ test "a folder that's shared with another group is refused, with a reason" with 
     stderr = "fareboard: can't write the folder: access is denied. {advice}\n"
     expect build("/office/fares") == CommandResult { exit_code: 3, stderr }
     expect snapshot("/office") == before
+  })
+}
+
+test "whoever may use a folder, it's either rebuilt, or left as it was with advice" (
+  is_ours: Bool,
+  is_shared: Bool,
+  mode: Mode,
+  is_empty: Bool,
+  is_root: Bool,
+) with scenarios {
+  with_tool(() => {
+    make_old_folder("/office/fares", is_empty)
+    set_access(
+      "/office/fares",
+      if is_ours { 0 } else { colleague },
+      if is_shared { staff } else { 0 },
+      mode,
+    )
+    set_root_rights(true)
+    before = snapshot("/office")
+    set_root_rights(is_root)
+    result = build("/office/fares")
+    set_root_rights(true)
+    if result.exit_code == 0 {
+      expect is_ours and read_file("/office/fares/report.txt") == result.stdout
+    } else {
+      expect result.exit_code == 3 and result.stderr.ends_with(". {advice}\n")
+      expect snapshot("/office") == before
+    }
+  })
+}
+
+test "the owner can rebuild a shared folder under a setgid parent of that group" with scenarios {
+  with_tool(() => {
+    make_old_folder("/office/fares", is_empty: false)
+    set_access("/office", user: 0, group: staff, mode: 0o2775)
+    set_access("/office/fares", user: 0, group: staff, mode: each(0o775, 0o750, 0o770, 0o2775))
+    result = build("/office/fares")
+    expect result.exit_code == 0 and read_file("/office/fares/report.txt") == result.stdout
+  })
+}
+
+test "a new folder that's denied isn't blamed on a group" with scenarios {
+  with_tool(() => {
+    make_old_folder("/office", is_empty: true)
+    set_access("/office", user: 0, group: 0, mode: 0o555)
+    set_root_rights(false)
+    stderr = "fareboard: can't write the folder: access is denied\n"
+    expect build("/office/fares") == CommandResult { exit_code: 3, stderr }
   })
 }
