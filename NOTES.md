@@ -22,6 +22,7 @@ None.
     changes an adult's.
 11. Whenever the minimum leaves a child paying an adult's fare of more than ¥0, the report says so,
     with the right count.
+12. A refused build leaves the old folder exactly as it was.
 
 ## Other rules
 - The railway is one line, with no branches or loops, so a round trip is two services.
@@ -65,5 +66,9 @@ None.
 - A line needs at least two stations and one service.
 - A driver's card has ten boarding stops to a sheet.
 - An output folder that's a symbolic link, or that the command is run from, is refused.
-- A build doesn't keep the files' permissions, and the folder's are cut down by the umask. So a
-  folder that a group could write to may end up writable only by its owner.
+- A folder whose group isn't the one that a new folder would get there is refused, if its mode treats
+  that group differently from other users. With a mode such as 755 it's rebuilt, and loses the group.
+- That cause can't be told from others, so it's given as a possible one whenever an existing folder
+  is denied, even another user's.
+- A rebuild doesn't keep the files' permissions, and the folder's are cut down by the umask. So even
+  under a setgid parent, a folder that its group could write to may end up writable only by its owner.

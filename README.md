@@ -27,6 +27,11 @@ a folder that holds anything but those four files. It goes by their names, so an
 lost. Don't save anything there while a build is running, since that can be deleted with the old
 folder.
 
+**A folder that's shared with another group can't be replaced,** as after
+`chgrp staff fares; chmod 775 fares`, even if it's empty. Another user's folder is refused too. Either
+is left as it was, so build into a new folder. A rebuild by the owner does work if the folder's parent
+has that group and is setgid (`chmod g+s`).
+
 The exit code is 0 if the line can be used, even if fares were reported. It's 1 for a mistake in the
 file or too few windows, 2 for a wrong command line or a file that can't be read, and 3 if the
 output can't be written.
@@ -143,6 +148,8 @@ are right is only tested.
   the choice as a whole isn't.
 - That a kill, a power cut, a failing disk or a second build never leaves old and new files mixed,
   and that a folder with anything else in it when the build starts is left alone.
+- That a folder that's refused for its owner, group or mode is left exactly as it was, and what's said
+  about it.
 - The exit codes, a build of a line of 300 stations, and `fit` on one of 100.
 
 The pages' text is tested, but their layout hasn't been seen in a browser, so check a print preview.

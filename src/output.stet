@@ -39,3 +39,9 @@ pub fn save(folder: Path, documents: [Document], source: Path) {
     }
   })
 }
+
+// This only picks a message, so it's false for a path that can't be looked at.
+pub fn is_folder(path: Path) -> Bool {
+  found = io.stat_no_follow(path) catch _ { none }
+  found?.kind == :folder
+}
