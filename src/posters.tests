@@ -16,6 +16,7 @@ test "a poster has the fare to every other station, in the line's order" {
       ["B|Bee", "当駅 You are here"],
       ["C", "49.5", "¥1,230", "¥620"],
     ],
+    notes_heading: "整理券番号 Your slip number from B",
     notes: ["2|Local"],
   }
 }
