@@ -335,6 +335,12 @@ fn World.expect_outputs(self) {
   }
 
   expect posters.map(poster => poster.notes) == notes
+  for at, poster in posters {
+    if not notes[at].is_empty() {
+      expect poster.notes_heading == "整理券番号 Your slip number from S{at}"
+    }
+  }
+
   slip_tags = saved("driver-cards.html").split_text("<span class='slip")
   expect slip_tags[1..].map(tag => tag.starts_with(" shared")) == shared_marks
 }

@@ -38,3 +38,18 @@ test "a name is printed as it's written, even if it looks like markup" {
   line = with_station(plain, 0, Station { name: "<b>A &amp; B", km: 0 })
   expect posters_of(line)[0].heading == "<b>A &amp; B"
 }
+
+const name_parts = ["高校前", "ｶﾞ", "A\u{3000} b", "<b>", "&amp;", "'\"", "葛\u{e0100}"]
+type NamePart = Int where 0 <= it < name_parts.size
+
+test "whatever a station is called, its slip numbers name it as its title does, without romaji" (
+  parts: [NamePart; 3],
+  has_romaji: Bool,
+) {
+  name = parts.map(at => name_parts[at]).join("")
+  romaji: Text? = if has_romaji { "Kōkō-mae" } else { none }
+  plain = line_with(km: [0, 1, 2], bands: [(2, 180)])
+  page = posters_of(with_station(plain, 1, Station { name, romaji, km: 1 }))[1]
+  expect page.heading.cut('|').0 == name
+  expect page.notes_heading == "整理券番号 Your slip number from {name}"
+}
