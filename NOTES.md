@@ -23,6 +23,7 @@ None.
 11. Whenever the minimum leaves a child paying an adult's fare of more than ¥0, the report says so,
     with the right count.
 12. A refused build leaves the old folder exactly as it was.
+13. Every poster's list of slip numbers names that poster's own station.
 
 ## Other rules
 - The railway is one line, with no branches or loops, so a round trip is two services.

@@ -18,7 +18,7 @@ journey that costs more than a longer one from the same station. `build` also wr
 | File | What's in it |
 |-|-|
 | board.csv | The board's display sequence, in UTF-8. Each stop of each service has an adult's row and a child's, with the slip to issue there and the fare in each numbered window. A row is shown on the way to its stop and while the train stands there. An empty cell is a dark window. |
-| posters.html | A poster for each station, with its fares and slip numbers. Print it on A4 from a browser. |
+| posters.html | A poster for each station, with its fares and slip numbers. The slip numbers are headed with the station's name, in case they run on to another sheet. Print it on A4 from a browser. |
 | driver-cards.html | A card for each service, with the slip numbers and every fare. Print it the same way. |
 | report.txt | The report. |
 
@@ -140,6 +140,7 @@ are right is only tested.
 - Writing every row, poster and sheet as CSV or HTML, and writing the report. Generated lines of up
   to 24 stations, whose cards take up to three sheets, are built. Then every journey in the four
   files is read back and compared with a separate model. Those with groups have up to 8 stations.
+- That each poster's list of slip numbers names its own station.
 - The line that `fit` prints, that each of its steps is the cheapest, and that it makes all its joins
   before it undoes any. On generated lines, its groups are compared with the model's, and its report
   with that of a file that has them.
@@ -153,4 +154,3 @@ are right is only tested.
 - The exit codes, a build of a line of 300 stations, and `fit` on one of 100.
 
 The pages' text is tested, but their layout hasn't been seen in a browser, so check a print preview.
-Look in particular for a poster whose slip numbers run on to a page that doesn't name the station.

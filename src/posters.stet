@@ -84,7 +84,7 @@ fn poster_html(line: Line, contents: Poster) -> Html {
     <tbody>
     {rows}</tbody>
     </table>
-    {slip_list(contents.slips)}
+    {slip_list(here, contents.slips)}
     </section>
 
     """
@@ -100,12 +100,13 @@ fn fare_row(line: Line, here: Station, destination: Destination?) -> Html {
   "<tr><th>{station_label(line.stations[to.station])}</th>{km}{prices}</tr>\n"
 }
 
-fn slip_list(slips: [Slip]) -> Html {
+// The list may run on to another sheet, so its heading names the station.
+fn slip_list(here: Station, slips: [Slip]) -> Html {
   if slips.is_empty() { return "" }
   var items = List<Html>()
   for slip in slips {
     items.push("<p><span class='slip'>{slip.number}</span> {slip.service_name}</p>")
   }
 
-  "<footer><h2>整理券番号 Your slip number from this station</h2>{items}</footer>"
+  "<footer><h2>整理券番号 Your slip number from {here.name}</h2>{items}</footer>"
 }
