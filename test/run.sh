@@ -50,6 +50,13 @@ expect_text err 'the report is incomplete'
 expect_exit 3 "$PROGRAM" build line.json .
 expect_text err 'it also holds'
 
+# The current folder is refused with one line, and the runtime adds none about its limits.
+for folder in . ../fares; do
+  expect_exit 3 sh -c 'cd fares && "$PROGRAM" build ../line.json "$1"' sh "$folder"
+  echo "fareboard: the current folder can't be replaced. Run the command from outside it" | diff - err
+  diff "$examples/yamabuki-report.txt" fares/report.txt
+done
+
 ln -s fares link
 expect_exit 3 "$PROGRAM" build line.json link
 expect_text err "it's a link"
