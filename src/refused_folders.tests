@@ -109,3 +109,44 @@ test "a new folder that's denied isn't blamed on a group" with scenarios {
     expect build("/office/fares") == CommandResult { exit_code: 3, stderr }
   })
 }
+
+// The program runs in /here, and /link leads there.
+fn with_old_current_folder(is_empty: Bool, scene: fn()) {
+  with_tool(() => {
+    make_old_folder("/here", is_empty)
+    main_host().run_function(() => {
+      io.remove("/here/data")  // Every simulated machine starts with this.
+      file_details.make_symlink("/here", "/link")
+    })
+
+    scene()
+  })
+}
+
+test "however the current folder is named, it's left as it was, with one reason" with scenarios {
+  with_old_current_folder(is_empty: each(false, true), scene: () => {
+    route = each(".", "../here", "/here", "/lines/../here", "/link/.", "../link/../here")
+    before = snapshot("/here")
+    stderr = "fareboard: the current folder can't be replaced. Run the command from outside it\n"
+    expect build(route + each("", "/", "/.", "//./")) == CommandResult { exit_code: 3, stderr }
+    expect snapshot("/here") == before
+  })
+}
+
+test "other files in the current folder, or a link to it, keep their own messages" with scenarios {
+  with_old_current_folder(is_empty: false, scene: () => {
+    expect build("/link").stderr.ends_with("it's a link, and only a folder can be replaced\n")
+    write_file("/here/notes.txt", "mine")
+    stderr = "fareboard: the folder would be replaced, but it also holds notes.txt\n"
+    expect build(each(".", "../here")) == CommandResult { exit_code: 3, stderr }
+  })
+}
+
+test "another folder is rebuilt even if the current one can't be looked at" with scenarios {
+  with_old_current_folder(is_empty: true, scene: () => {
+    make_old_folder("/office/fares", is_empty: false)
+    set_access("/here", user: 0, group: 0, mode: 0)
+    set_root_rights(false)
+    expect build("/office/fares").exit_code == 0
+  })
+}
