@@ -66,7 +66,8 @@ None.
 - An unknown or repeated field in the file is refused. Only the first mistake is reported.
 - A line needs at least two stations and one service.
 - A driver's card has ten boarding stops to a sheet.
-- An output folder that's a symbolic link, or that the command is run from, is refused.
+- An output folder that's a symbolic link, or that the command is run from, is refused. If it also
+  holds other files, the message is about those.
 - A folder whose group isn't the one that a new folder would get there is refused, if its mode treats
   that group differently from other users. With a mode such as 755 it's rebuilt, and loses the group.
 - That cause can't be told from others, so it's given as a possible one whenever an existing folder

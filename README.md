@@ -25,7 +25,7 @@ journey that costs more than a longer one from the same station. `build` also wr
 The folder's parent has to exist. A later build replaces the whole folder in one step, so it refuses
 a folder that holds anything but those four files. It goes by their names, so any edits to them are
 lost. Don't save anything there while a build is running, since that can be deleted with the old
-folder.
+folder. The current folder can't be replaced, so run the command from outside it.
 
 **A folder that's shared with another group can't be replaced,** as after
 `chgrp staff fares; chmod 775 fares`, even if it's empty. Another user's folder is refused too. Either
@@ -149,8 +149,8 @@ are right is only tested.
   the choice as a whole isn't.
 - That a kill, a power cut, a failing disk or a second build never leaves old and new files mixed,
   and that a folder with anything else in it when the build starts is left alone.
-- That a folder that's refused for its owner, group or mode is left exactly as it was, and what's said
-  about it.
+- That a refused folder is left exactly as it was, whatever its owner, group and mode, and what's said
+  about it. That includes recognising the current folder.
 - The exit codes, a build of a line of 300 stations, and `fit` on one of 100.
 
 The pages' text is tested, but their layout hasn't been seen in a browser, so check a print preview.

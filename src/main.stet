@@ -69,6 +69,8 @@ fn save(source: Path, folder: Path, line: Line, plan: Plan) {
   output.save(folder, documents, source) catch e {
     message = match e {
       output.ForeignFile(file) => "the folder would be replaced, but it also holds {file.name}"
+      output.CurrentFolder(_) =>
+        "the current folder can't be replaced. Run the command from outside it"
       io.Error { reason: :denied, .. } | error.Error { cause: :denied, .. }
         if output.is_folder(folder) => "can't write the folder: {e}. {shared_folder_advice}"
       else => "can't write the folder: {e}"

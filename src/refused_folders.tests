@@ -125,17 +125,19 @@ fn with_old_current_folder(is_empty: Bool, scene: fn()) {
 
 test "however the current folder is named, it's left as it was, with one reason" with scenarios {
   with_old_current_folder(is_empty: each(false, true), scene: () => {
-    route = each(".", "../here", "/here", "/lines/../here", "/link/.", "../link/../here")
+    route = each(".", "../here", "/here", "/lines/../here", "../link/../here")
     before = snapshot("/here")
     stderr = "fareboard: the current folder can't be replaced. Run the command from outside it\n"
     expect build(route + each("", "/", "/.", "//./")) == CommandResult { exit_code: 3, stderr }
+    expect build(each("/link/.", "/link/./.")) == CommandResult { exit_code: 3, stderr }
     expect snapshot("/here") == before
   })
 }
 
 test "other files in the current folder, or a link to it, keep their own messages" with scenarios {
   with_old_current_folder(is_empty: false, scene: () => {
-    expect build("/link").stderr.ends_with("it's a link, and only a folder can be replaced\n")
+    link = each("/link", "/link/", "/link/./", "/link/.//./")
+    expect build(link).stderr.ends_with("it's a link, and only a folder can be replaced\n")
     write_file("/here/notes.txt", "mine")
     stderr = "fareboard: the folder would be replaced, but it also holds notes.txt\n"
     expect build(each(".", "../here")) == CommandResult { exit_code: 3, stderr }
