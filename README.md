@@ -22,10 +22,14 @@ journey that costs more than a longer one from the same station. `build` also wr
 | driver-cards.html | A card for each service, with the slip numbers and every fare. Print it the same way. |
 | report.txt | The report. |
 
-The folder's parent has to exist. A later build replaces the whole folder in one step, so it refuses
-a folder that holds anything but those four files. It goes by their names, so any edits to them are
-lost. Don't save anything there while a build is running, since that can be deleted with the old
-folder. The current folder can't be replaced, so run the command from outside it.
+The folder's parent has to exist. A later build replaces the whole folder, so it refuses a folder
+that holds anything but those four files. It goes by their names, so any edits to them are lost.
+Don't save anything there while a build is running, since that can be deleted with the old folder.
+The current folder can't be replaced, so run the command from outside it.
+
+On most disks the folder is replaced in one step. On one that can't swap two folders, such as a
+network share or many USB sticks, it takes two, and a kill between them leaves no folder until the
+next build.
 
 **A folder that's shared with another group can't be replaced,** as after
 `chgrp staff fares; chmod 775 fares`, even if it's empty. Another user's folder is refused too. Either
