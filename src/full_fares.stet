@@ -54,7 +54,8 @@ pub proof fn no_full_fare_goes_unreported(line: Line, lower: Line, from: Size, t
   fare_is_lowest(lower, from, to, :child)
   fare_is_lowest(line, from, to, :child)
   prove is_full_fare(line, from, to)
+
+  // The count goes through this journey's two stations.
   prove range_list(0, line.stations.size)[to] == to
-  prove full_fares_from(line, from) > 0
   prove range_list(0, line.stations.size)[from] == from
 }
