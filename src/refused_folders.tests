@@ -67,8 +67,10 @@ test "whoever may use a folder, it's either rebuilt, or left as it was with advi
   mode: Mode,
   is_empty: Bool,
   is_root: Bool,
+  can_swap: Bool,
 ) with scenarios {
   with_tool(() => {
+    main_host().edit_disk((edit disk) => { disk.supports_swaps = can_swap })
     make_old_folder("/office/fares", is_empty)
     set_access(
       "/office/fares",
