@@ -68,9 +68,11 @@ None.
 - A driver's card has ten boarding stops to a sheet.
 - An output folder that's a symbolic link, or that the command is run from, is refused. If it also
   holds other files, the message is about those.
-- A folder whose group isn't the one that a new folder would get there is refused, if its mode treats
-  that group differently from other users. With a mode such as 755 it's rebuilt, and loses the group.
+- A folder whose group isn't the one that a new folder would get there is refused, if its mode
+  treats that group differently from other users. With a mode such as 755 it's rebuilt, and loses
+  the group.
 - That cause can't be told from others, so it's given as a possible one whenever an existing folder
   is denied, even another user's.
 - A rebuild doesn't keep the files' permissions, and the folder's are cut down by the umask. So even
-  under a setgid parent, a folder that its group could write to may end up writable only by its owner.
+  under a setgid parent, a folder that its group could write to may end up writable only by its
+  owner.

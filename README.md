@@ -32,9 +32,9 @@ network share or many USB sticks, it takes two, and a kill between them leaves n
 next build.
 
 **A folder that's shared with another group can't be replaced,** as after
-`chgrp staff fares; chmod 775 fares`, even if it's empty. Another user's folder is refused too. Either
-is left as it was, so build into a new folder. A rebuild by the owner does work if the folder's parent
-has that group and is setgid (`chmod g+s`).
+`chgrp staff fares; chmod 775 fares`, even if it's empty. Another user's folder is refused too.
+Either is left as it was, so build into a new folder. A rebuild by the owner does work if the
+folder's parent has that group and is setgid (`chmod g+s`).
 
 The exit code is 0 if the line can be used, even if fares were reported. It's 1 for a mistake in the
 file or too few windows, 2 for a wrong command line or a file that can't be read, and 3 if the
@@ -72,13 +72,13 @@ about half a minute.
 | `min_child_yen` | Optional. With `"min_child_yen": 100`, a child's rounded half of a band's or a special fare is raised to ¥100 if it's less. The minimum itself isn't rounded. **Where an adult pays less than the minimum, a child pays the adult's fare.** A special fare's own `child_yen` stays as written, even below the minimum, and a group can spread it to other journeys. |
 | `services` | Each has a `name` and its `stops` in order. It runs one way, and may skip stations. |
 
-A mistyped minimum can charge children full fare. So every report, including `fit`'s, has a line like
-this just before its last section, unless the count is 0:
+A mistyped minimum can charge children full fare. So every report, including `fit`'s, has a line
+like this just before its last section, unless the count is 0:
 
     With a minimum of ¥1,000, a child pays the adult's fare on 6 journeys.
 
-It counts each journey whose adult and child fares, after groups, are equal, above ¥0 and no more than
-the minimum, whatever made them so. Each direction counts.
+It counts each journey whose adult and child fares, after groups, are equal, above ¥0 and no more
+than the minimum, whatever made them so. Each direction counts.
 
 ## What's proved
 The proofs about fares and slips start once the file's JSON has been decoded. They stop at the table
@@ -153,8 +153,8 @@ are right is only tested.
   the choice as a whole isn't.
 - That a kill, a power cut, a failing disk or a second build never leaves old and new files mixed,
   and that a folder with anything else in it when the build starts is left alone.
-- That a refused folder is left exactly as it was, whatever its owner, group and mode, and what's said
-  about it. That includes recognising the current folder.
+- That a refused folder is left exactly as it was, whatever its owner, group and mode, and what's
+  said about it. That includes recognising the current folder.
 - The exit codes, a build of a line of 300 stations, and `fit` on one of 100.
 
 The pages' text is tested, but their layout hasn't been seen in a browser, so check a print preview.
