@@ -2,13 +2,9 @@
 import server/scenarios {
   CommandResult, check_all_or_nothing, check_concurrent, read_file, run_command, write_file,
 }
+import ./example_line { example, with_tool }
 
-const example: Str = embed "../examples/yamabuki.json"
 const example_report: Str = embed "../examples/yamabuki-report.txt"
-
-fn with_tool(scene: fn()) {
-  scenarios.run(main, autostart: false, files: [("line.json", example)], scene)
-}
 
 fn example_with(part: Str, replacement: Str) -> Text {
   expect example.contains(part)
@@ -101,29 +97,6 @@ test "nothing is written while a service doesn't fit" with scenarios {
     expect run_command("build line.json out").exit_code == 0
     expect run_command("build small.json out").exit_code == 1
     expect read_file("out/report.txt") == example_report
-  })
-}
-
-test "a folder that holds anything else is left alone" with scenarios {
-  with_tool(() => {
-    name = each("posters.pdf", ".hidden", "board.csv/notes")
-    write_file("out/{name}", "mine")
-    expect run_command("build line.json out") == CommandResult {
-      exit_code: 3,
-      stderr: "fareboard: the folder would be replaced, but it also holds {name.cut('/').0}\n",
-    }
-
-    expect read_file("out/{name}") == "mine"
-  })
-}
-
-test "the line's own file is never replaced" with scenarios {
-  with_tool(() => {
-    write_file("out/report.txt", example)
-    expect run_command("build out/report.txt out").exit_code == 3
-    expect read_file("out/report.txt") == example
-    expect run_command("build line.json line.json").exit_code == 3
-    expect read_file("line.json") == example
   })
 }
 

@@ -2,9 +2,7 @@
 import file_details
 import io
 import server/scenarios { CommandResult, main_host, read_file, run_command, write_file }
-import ./main
-
-const example: Str = embed "../examples/yamabuki.json"
+import ./example_line { example, with_tool }
 
 // The program's own user and group are both 0.
 const staff = 50
@@ -14,11 +12,7 @@ type Mode = Int where 0 <= it <= 0o7777
 
 const advice = "One possible cause: a folder shared with another group can't be replaced. Build into a new folder"
 
-fn with_tool(scene: fn()) {
-  scenarios.run(main.main, autostart: false, files: [("/lines/line.json", example)], scene)
-}
-
-fn build(folder: Str) -> CommandResult { run_command("build /lines/line.json {folder}") }
+fn build(folder: Str) -> CommandResult { run_command("build line.json {folder}") }
 
 fn make_old_folder(folder: Path, is_empty: Bool) {
   main_host().run_function(() => {
@@ -47,6 +41,46 @@ fn snapshot(parent: Path) -> List<Text> {
       contents = if found.kind == :file { io.read_text(entry.path) } else { "" }
       "{entry.path.display()} {found.inode} {found.user} {found.group} {found.mode} {contents}"
     })
+  })
+}
+
+// The program runs in /here, and /link leads there. The line's file is moved out of the way.
+fn with_old_current_folder(is_empty: Bool, scene: fn()) {
+  with_tool(() => {
+    make_old_folder("/here", is_empty)
+    main_host().run_function(() => {
+      io.remove("/here/data")  // Every simulated machine starts with this.
+      io.make_folders("/lines")
+      io.rename("/here/line.json", "/lines/line.json")
+      file_details.make_symlink("/here", "/link")
+    })
+
+    scene()
+  })
+}
+
+fn build_from_here(folder: Str) -> CommandResult { run_command("build /lines/line.json {folder}") }
+
+test "a folder that holds anything else is left alone" with scenarios {
+  with_tool(() => {
+    name = each("posters.pdf", ".hidden", "board.csv/notes")
+    write_file("out/{name}", "mine")
+    expect run_command("build line.json out") == CommandResult {
+      exit_code: 3,
+      stderr: "fareboard: the folder would be replaced, but it also holds {name.cut('/').0}\n",
+    }
+
+    expect read_file("out/{name}") == "mine"
+  })
+}
+
+test "the line's own file is never replaced" with scenarios {
+  with_tool(() => {
+    write_file("out/report.txt", example)
+    expect run_command("build out/report.txt out").exit_code == 3
+    expect read_file("out/report.txt") == example
+    expect run_command("build line.json line.json").exit_code == 3
+    expect read_file("line.json") == example
   })
 }
 
@@ -112,26 +146,14 @@ test "a new folder that's denied isn't blamed on a group" with scenarios {
   })
 }
 
-// The program runs in /here, and /link leads there.
-fn with_old_current_folder(is_empty: Bool, scene: fn()) {
-  with_tool(() => {
-    make_old_folder("/here", is_empty)
-    main_host().run_function(() => {
-      io.remove("/here/data")  // Every simulated machine starts with this.
-      file_details.make_symlink("/here", "/link")
-    })
-
-    scene()
-  })
-}
-
 test "however the current folder is named, it's left as it was, with one reason" with scenarios {
   with_old_current_folder(is_empty: each(false, true), scene: () => {
     route = each(".", "../here", "/here", "/lines/../here", "../link/../here")
     before = snapshot("/here")
     stderr = "fareboard: the current folder can't be replaced. Run the command from outside it\n"
-    expect build(route + each("", "/", "/.", "//./")) == CommandResult { exit_code: 3, stderr }
-    expect build(each("/link/.", "/link/./.")) == CommandResult { exit_code: 3, stderr }
+    expect build_from_here(route + each("", "/", "/.", "//./"))
+      == CommandResult { exit_code: 3, stderr }
+    expect build_from_here(each("/link/.", "/link/./.")) == CommandResult { exit_code: 3, stderr }
     expect snapshot("/here") == before
   })
 }
@@ -139,10 +161,11 @@ test "however the current folder is named, it's left as it was, with one reason"
 test "other files in the current folder, or a link to it, keep their own messages" with scenarios {
   with_old_current_folder(is_empty: false, scene: () => {
     link = each("/link", "/link/", "/link/./", "/link/.//./")
-    expect build(link).stderr.ends_with("it's a link, and only a folder can be replaced\n")
+    expect build_from_here(link).stderr
+      .ends_with("it's a link, and only a folder can be replaced\n")
     write_file("/here/notes.txt", "mine")
     stderr = "fareboard: the folder would be replaced, but it also holds notes.txt\n"
-    expect build(each(".", "../here")) == CommandResult { exit_code: 3, stderr }
+    expect build_from_here(each(".", "../here")) == CommandResult { exit_code: 3, stderr }
   })
 }
 
@@ -151,6 +174,6 @@ test "another folder is rebuilt even if the current one can't be looked at" with
     make_old_folder("/office/fares", is_empty: false)
     set_access("/here", user: 0, group: 0, mode: 0)
     set_root_rights(false)
-    expect build("/office/fares").exit_code == 0
+    expect build_from_here("/office/fares").exit_code == 0
   })
 }
