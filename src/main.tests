@@ -41,8 +41,11 @@ test "a mistake in the file exits with 1, and a file that can't be read with 2" 
       stderr: "fareboard: line 17: \"bands[1].yen\": must be a whole number\n",
     }
 
-    expect run_command("{command} x")
-      == CommandResult { exit_code: 2, stderr: "fareboard: \"x\": no such file or folder\n" }
+    expect run_command("{command} missing.json") == CommandResult {
+      exit_code: 2,
+      stderr: "fareboard: \"missing.json\": no such file or folder\n",
+    }
+
     expect run_command("").exit_code == 2
   })
 }

@@ -74,6 +74,17 @@ test "a folder that holds anything else is left alone" with scenarios {
   })
 }
 
+test "old fares stay exactly as they were if there are notes beside them" with scenarios {
+  with_tool(() => {
+    make_old_folder("/office/fares", is_empty: false)
+    write_file("/office/fares/notes.txt", "mine\n")
+    before = snapshot("/office")
+    stderr = "fareboard: the folder would be replaced, but it also holds notes.txt\n"
+    expect build("/office/fares") == CommandResult { exit_code: 3, stderr }
+    expect snapshot("/office") == before
+  })
+}
+
 test "the line's own file is never replaced" with scenarios {
   with_tool(() => {
     write_file("out/report.txt", example)

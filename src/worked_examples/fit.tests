@@ -128,3 +128,33 @@ test "fit can make the whole line one group" with scenarios {
   line = Kawa { km: [0, 3, 7, 12], windows: 1 }
   line.expect_result("fit line.json", CommandResult { stdout })
 }
+
+test "fit undoes the joins that it turns out not to need" with scenarios {
+  stdout = """
+    "fare_groups": [\{"from": "A", "to": "B"}, \{"from": "C", "to": "D"}]
+
+    Kawa Line
+    5 stations, 20 journeys, 2 windows
+
+    Slip numbers for Down
+      1  A, B
+      2  C, D
+
+    Fare groups
+      A to B
+      C to D
+
+    Fares cut by groups: ¥350 in all
+      Between A and D: adult ¥420 to ¥330, child ¥210 to ¥170
+      Between A and E: adult ¥520 to ¥420, child ¥260 to ¥210
+      Between B and D: adult ¥420 to ¥330, child ¥210 to ¥170
+      Between C and E: adult ¥250 to ¥180, child ¥130 to ¥90
+
+    Journeys that cost more than a longer one
+      From C, adult: ¥250 to D (4.0 km), but ¥180 to E (5.0 km)
+      From C, child: ¥130 to D (4.0 km), but ¥90 to E (5.0 km)
+
+    """
+  line = Kawa { km: [0, 1, 8, 12, 13], windows: 2, runs_up: false }
+  line.expect_result("fit line.json", CommandResult { stdout })
+}

@@ -5,12 +5,13 @@ import ../main
 
 // It has a station at each `km`. Down calls at them all, and so does Up if it runs.
 pub data Kawa {
-  km: List<Int>,
+  km: List<F64>,
   windows: Int = 3,
   names: List<Text> = ["A", "B", "C", "D", "E", "F"],
   bands: List<(Int, Int)> = [(3, 180), (6, 250), (9, 330), (12, 420), (15, 520)],
   groups: List<(Text, Text)> = [],
   special_fares: Text = "",
+  round: Text = "up",
   min_child_yen: Text? = none,
   runs_up: Bool = true,
 }
@@ -27,13 +28,18 @@ fn Kawa.file(self) -> Text {
     "bands": [{bands.join(", ")}],
     "special_fares": [{@special_fares}],
     "fare_groups": [{groups.join(", ")}],
-    "child_rounding": \{"round": "up", "to_yen": 10}, {minimum}
+    "child_rounding": \{"round": "{@round}", "to_yen": 10}, {minimum}
     "services": [\{"name": "Down", "stops": [{stops.join(", ")}]}{if @runs_up { up } else { "" }}]}
     """
 }
 
 pub fn Kawa.expect_result(self, command: Str, expected: CommandResult) {
-  scenarios.run(main.main, autostart: false, files: [("line.json", @file())], () => {
+  expect_result_for(@file(), command, expected)
+}
+
+// `file` is the text of line.json.
+pub fn expect_result_for(file: Str, command: Str, expected: CommandResult) {
+  scenarios.run(main.main, autostart: false, files: [("line.json", file)], () => {
     expect run_command(command) == expected
     if command.starts_with("build") { expect read_file("fares/report.txt") == expected.stdout }
   })
