@@ -1,17 +1,14 @@
 // Reads the company's description of its line, and refuses one that's ambiguous or incomplete.
 import json { Json }
 import scan
-import unicode
 import ./fares { Band, ChildRounding, Km, Yen, km_text }
-import ./groups { list_groups }
 import ./line {
   Line, Service, SpecialFare, Station, WindowCount, can_run, covers, is_in_order, runs_one_way,
   station_pair,
 }
+import ./names { Name, name_key, names_differ }
 
 pub data Mistake { message: Text }
-
-type Name = Text where is_name(it), "must be one line of text, and not blank"
 
 data LineFile is Json {
   name: Name,
@@ -32,17 +29,6 @@ data ServiceEntry { name: Name, stops: List<Name> }
 
 // Each station's position on the line, by the `name_key` of its name.
 type Positions = Map<Text, Size>
-
-fn is_name(text: Str) -> Bool {
-  not name_key(text).is_empty() and not text.chars.any(char => char.is_unsafe_to_print())
-}
-
-// Full-width and half-width spellings of a name are the same name to a passenger, who also can't
-// see an invisible character, or how many spaces are between two words.
-fn name_key(name: Str) -> Text {
-  visible = unicode.split_where(name, char => unicode.is_default_ignorable(char)).join("")
-  unicode.name_key(unicode.words(unicode.nfkc(visible)).join(" "))
-}
 
 fn mistake(take message: Text) -> Mistake { Mistake { message } }
 
@@ -78,7 +64,8 @@ fn line_from(file: LineFile) -> Line {
 
   // A passenger finds a fare by its station's name, and a slip by its service's.
   claim if succeeds {
-    stations_differ(result.stations) and services_differ(result.services)
+    names_differ(result.stations.map(station => station.name))
+      and names_differ(result.services.map(service => service.name))
   }
 
   // Each special fare is under the key that `Line.fare` looks for, whichever station is named
@@ -141,22 +128,6 @@ spec fn reaches_across(entry: GroupEntry, stations: [Station], place: Int) -> Bo
   }
 }
 
-spec fn stations_differ(stations: [Station]) -> Bool {
-  every later in 0..stations.size {
-    every earlier in 0..later {
-      name_key(stations[earlier].name) != name_key(stations[later].name)
-    }
-  }
-}
-
-spec fn services_differ(services: [Service]) -> Bool {
-  every later in 0..services.size {
-    every earlier in 0..later {
-      name_key(services[earlier].name) != name_key(services[later].name)
-    }
-  }
-}
-
 // Syntax errors and unknown names already give their line, and the other errors don't.
 fn with_line_number(problem: json.Error, text: Str) -> Text {
   message = "{problem}"
@@ -166,7 +137,10 @@ fn with_line_number(problem: json.Error, text: Str) -> Text {
 }
 
 fn index_stations(stations: [Station]) -> Positions {
-  claim if succeeds { is_in_order(stations) and stations_differ(stations) }
+  claim if succeeds {
+    is_in_order(stations) and names_differ(stations.map(station => station.name))
+  }
+
   claim if succeeds {
     result.size == stations.size
       and every key, at in result { at < stations.size and name_key(stations[at].name) == key }
@@ -289,17 +263,6 @@ fn read_groups(entries: [GroupEntry], positions: Positions) -> List<Bool> {
   joins
 }
 
-// The line's groups on one line, to paste into its file.
-pub fn groups_field(line: Line) -> Text {
-  entries = list_groups(line.joins).map(group => {
-    from = json.quote(line.stations[group.first].name)
-    to = json.quote(line.stations[group.last].name)
-    "\{\"from\": {from}, \"to\": {to}}"
-  })
-
-  "\"fare_groups\": [{entries.join(", ")}]"
-}
-
 spec fn is_service(service: Service, entry: ServiceEntry, positions: Positions) -> Bool {
   can_run(service, positions.size)
     and service.name == entry.name
@@ -314,7 +277,7 @@ fn read_services(entries: [ServiceEntry], positions: Positions) -> List<Service>
       and every at, service in result { is_service(service, entries[at], positions) }
   }
 
-  claim if succeeds { services_differ(result) }
+  claim if succeeds { names_differ(result.map(service => service.name)) }
 
   if entries.is_empty() { fail mistake("a line needs at least one service") }
   var services = List<Service>(), names = Set<Text>()

@@ -16,7 +16,7 @@ import ./line_file
 import ./output { Document }
 import ./plan { Plan, is_plan_for, make_plan }
 import ./posters { posters_html }
-import ./report { journey_count, report }
+import ./report { groups_field, journey_count, report }
 
 // The folder is only ever changed by `output.save`, which replaces it whole, and only through
 // `save`, which requires a complete plan.
@@ -108,12 +108,7 @@ fn run_fit(file: cli.File) {
   line = read_line(file)
   proposal = propose_groups(line)
   is_unchanged = proposal.joins == line.joins
-  advice = if is_unchanged {
-    "Every service already fits."
-  } else {
-    line_file.groups_field(proposal)
-  }
-
+  advice = if is_unchanged { "Every service already fits." } else { groups_field(proposal) }
   print("{advice}\n\n{report(proposal, make_plan(proposal))}")
 }
 

@@ -1,4 +1,5 @@
 // The report for the company: which slip each station issues, and what needs its attention.
+import json
 import ./anomalies { Anomaly, Journey, is_real }
 import ./board { Board, is_right }
 import ./cuts { Cut, are_cuts_on, total_cut }
@@ -25,6 +26,17 @@ pub fn report(line: Line, plan: Plan) -> Text {
   if plan.full_fare_count > 0 { sections.push(minimum_notice(line, plan.full_fare_count)) }
   sections.push(list_anomalies(line, plan.anomalies))
   sections.join("\n")
+}
+
+// The line's groups on one line, to paste into its file.
+pub fn groups_field(line: Line) -> Text {
+  entries = list_groups(line.joins).map(group => {
+    from = json.quote(line.stations[group.first].name)
+    to = json.quote(line.stations[group.last].name)
+    "\{\"from\": {from}, \"to\": {to}}"
+  })
+
+  "\"fare_groups\": [{entries.join(", ")}]"
 }
 
 // This would overflow on a line of three billion stations.
