@@ -1,3 +1,5 @@
+import ./line { SpecialFare, Station }
+import ./mistake { Mistake }
 import ./report { groups_field }
 
 pub const valid = """

@@ -1,5 +1,6 @@
 // Tries names where a user gives them, in a line's file.
-import ./line_file { Mistake, mistake_with, outcome, parse, valid }
+import ./line_file { mistake_with, outcome, parse, valid }
+import ./mistake { Mistake }
 
 // Something that can be typed in a name, and what a passenger takes it for.
 table Keystroke      | typed: Str  | seen: Str {
