@@ -1,4 +1,5 @@
-import ./line { SpecialFare, Station }
+import ./fare_rules { SpecialFare }
+import ./line { Station }
 import ./sample_lines { line_with, set_special_fare, with_station }
 
 // Each anomaly as its origin, its destination, the longer journey's destination and who pays more.

@@ -1,4 +1,4 @@
-import ./line { SpecialFare }
+import ./fare_rules { SpecialFare }
 import ./sample_lines { line_with, set_special_fare }
 
 test "a shared window shows the earlier station's fare until the later one is passed" {

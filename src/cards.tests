@@ -1,4 +1,4 @@
-import ./line { SpecialFare }
+import ./fare_rules { SpecialFare }
 import ./plan { make_plan }
 import ./read_back { Page, read_pages }
 import ./sample_lines { evenly_spaced, line_with, set_special_fare }

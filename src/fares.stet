@@ -1,4 +1,4 @@
-// What a journey of a given length costs, for an adult and for a child.
+// Yen and kilometres, what a journey of a given length costs, and how a fare is halved.
 import json { Json }
 
 pub type Yen = Int where it >= 0, "can't be negative"
@@ -62,10 +62,11 @@ spec fn ChildRounding.rounded_half(self, adult: Int) -> Int {
   }
 }
 
-pub fn ChildRounding.child_fare(self, adult: Yen) -> Yen {
+// The rounded half, before any minimum. What a child pays is `FareRules.child_fare`.
+pub fn ChildRounding.half_fare(self, adult: Yen) -> Yen {
   claim result == min(@rounded_half(adult), adult)
 
-  // A child never pays more than an adult, nor a whole unit more or less than half.
+  // It's never more than an adult pays, nor a whole unit more or less than half.
   claim result <= adult
   claim adult - 2 * @to_yen < 2 * result < adult + 2 * @to_yen
 
@@ -79,21 +80,4 @@ pub fn ChildRounding.child_fare(self, adult: Yen) -> Yen {
 
   // Half of 5 yen, rounded up to 10, would be more than the adult pays.
   if goes_up { rounded_down + min(@to_yen, adult - rounded_down) } else { rounded_down }
-}
-
-// The rounded half, raised to the company's minimum, but never past the adult's fare.
-pub fn ChildRounding.raised_child_fare(self, adult: Yen, minimum: Yen) -> Yen {
-  claim result
-    == if @child_fare(adult) >= minimum {
-      @child_fare(adult)
-    } else if minimum <= adult {
-      minimum
-    } else {
-      adult
-    }
-
-  // However high the minimum is, a child pays no less than without it, and no more than an adult.
-  claim @child_fare(adult) <= result <= adult
-
-  max(@child_fare(adult), min(minimum, adult))
 }

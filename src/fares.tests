@@ -9,7 +9,7 @@ test "a band includes its upper edge" {
 }
 
 fn halves(round: Rounding, to_yen: RoundingUnit, adults: [Yen]) -> List<Int> {
-  adults.map(adult => Int(ChildRounding { round, to_yen }.child_fare(adult)))
+  adults.map(adult => Int(ChildRounding { round, to_yen }.half_fare(adult)))
 }
 
 test "a child pays half, rounded as the company says" {
@@ -22,25 +22,6 @@ test "a child pays half, rounded as the company says" {
 
 test "rounding up stops at the adult's fare" {
   expect halves(:up, 100, [5, 99, 100, 101]) == [5, 99, 100, 100]
-}
-
-fn raised_halves(minimum: Yen, adults: [Yen]) -> List<Int> {
-  rounding = ChildRounding { round: :up, to_yen: 10 }
-  adults.map(adult => Int(rounding.raised_child_fare(adult, minimum)))
-}
-
-test "a half is rounded first, and then raised to exactly the minimum" {
-  adults: List<Yen> = [180, 190, 250, 270]
-  expect raised_halves(0, adults) == [90, 100, 130, 140]
-  expect raised_halves(96, adults) == [96, 100, 130, 140]
-  expect raised_halves(100, adults) == [100, 100, 130, 140]
-  expect raised_halves(135, adults) == [135, 135, 135, 140]
-}
-
-test "the minimum stops at the adult's fare" {
-  expect raised_halves(100, [0, 80, 99, 100, 101]) == [0, 80, 99, 100, 100]
-  most: Yen = 9_223_372_036_854_775_807
-  expect raised_halves(most, [180, most]) == [180, most]
 }
 
 test "the largest fares and units don't overflow" {

@@ -7,7 +7,7 @@ spec fn is_full_fare(line: Line, from: Int, to: Int) -> Bool {
     and 0 <= to < line.stations.size
     and from != to
     and line.fare(from, to).child == line.fare(from, to).adult
-    and 0 < line.fare(from, to).adult <= line.min_child_yen
+    and 0 < line.fare(from, to).adult <= line.rules.min_child_yen
 }
 
 spec fn full_fares_from(line: Line, from: Int) -> Int {
@@ -35,7 +35,7 @@ fn count_from(line: Line, from: Size) -> Size {
   var count = 0
   for to in 0..line.stations.size {
     fare = line.fare(from, to)
-    if to != from and fare.child == fare.adult and 0 < fare.adult <= line.min_child_yen {
+    if to != from and fare.child == fare.adult and 0 < fare.adult <= line.rules.min_child_yen {
       count += 1
     }
   }

@@ -1,12 +1,10 @@
 // The railway, and the fare of every journey on it. Everything that shows a fare gets it from
 // `Line.fare`. Stations are identified by their positions in `Line.stations`.
-import ./fares { Band, ChildRounding, Fare, FareTable, Km, Passenger, Yen, band_fare, is_square }
+import ./fare_rules { FareRules, station_pair }
+import ./fares { Band, Fare, FareTable, Km, Passenger, band_fare, is_square }
 import ./groups { are_group_fares, group_fares, group_of, in_one_group, is_no_dearer }
 
 pub data Station { name: Text, romaji: Text? = none, km: Km }
-
-// Without a child's fare of its own, a child pays half as usual. With one, no minimum applies.
-pub data SpecialFare { adult: Yen, child: Yen? = none } where (child else adult) <= adult
 
 pub data Service { name: Text, stops: List<Size> }
 
@@ -15,21 +13,17 @@ pub type WindowCount = Int where it >= 1, "must be at least 1"
 pub type Line {
   pub name: Text,
   pub readonly stations: List<Station>,
-  pub readonly bands: List<Band>,
-  pub readonly special_fares: Map<(Size, Size), SpecialFare>,  // keyed by `station_pair`
-  pub readonly child_rounding: ChildRounding,
-  pub readonly min_child_yen: Yen,
+  pub readonly rules: FareRules,
   pub windows: WindowCount,
   pub readonly services: List<Service>,
   pub readonly joins: List<Bool>,  // the fare groups, as ./groups describes
   ungrouped_fares: FareTable,
   grouped_fares: FareTable,
 }
-  claim is_in_order(@stations) and covers(@bands, @stations)
+  claim is_in_order(@stations) and covers(@rules.bands, @stations)
   claim @services.size >= 1 and every service in @services { can_run(service, @stations.size) }
   claim @joins.size == @stations.size - 1
-  claim @ungrouped_fares
-    == price_journeys(@stations, @bands, @special_fares, @child_rounding, @min_child_yen)
+  claim @ungrouped_fares == price_journeys(@stations, @rules)
   claim are_group_fares(@grouped_fares, @ungrouped_fares, @joins)
 
 // There are two or more stations, and each is further along the line than those before it.
@@ -69,44 +63,26 @@ pub spec fn can_run(service: Service, station_count: Int) -> Bool {
 pub fn Line.new(
   take name: Text,
   take stations: List<Station>,
-  take bands: List<Band>,
-  take special_fares: Map<(Size, Size), SpecialFare>,
-  child_rounding: ChildRounding,
-  min_child_yen: Yen,
+  take rules: FareRules,
   windows: WindowCount,
   take services: List<Service>,
   take joins: List<Bool>,
 ) -> Line {
-  proved require is_in_order(stations) and covers(bands, stations)
+  proved require is_in_order(stations) and covers(rules.bands, stations)
   proved require services.size >= 1 and joins.size == stations.size - 1
   proved require every service in services { can_run(service, stations.size) }
   claim result.stations == stations and result.joins == joins
 
-  ungrouped_fares = price_journeys(stations, bands, special_fares, child_rounding, min_child_yen)
+  ungrouped_fares = price_journeys(stations, rules)
   grouped_fares = group_fares(ungrouped_fares, joins)
-  Line {
-    name,
-    stations,
-    bands,
-    special_fares,
-    child_rounding,
-    min_child_yen,
-    windows,
-    services,
-    joins,
-    ungrouped_fares,
-    grouped_fares,
-  }
+  Line { name, stations, rules, windows, services, joins, ungrouped_fares, grouped_fares }
 }
 
 // Only the groups, and so the fares that they cut, may differ.
 pub spec fn Line.is_regrouping_of(self, other: Line) -> Bool {
   @name == other.name
     and @stations == other.stations
-    and @bands == other.bands
-    and identical(@special_fares, other.special_fares)
-    and @child_rounding == other.child_rounding
-    and @min_child_yen == other.min_child_yen
+    and identical(@rules, other.rules)
     and @windows == other.windows
     and @services == other.services
 }
@@ -125,31 +101,20 @@ pub fn Line.with_join(take self, place: Size, is_joined: Bool) -> Line {
   Line { ..self, joins, grouped_fares }
 }
 
-fn price_journeys(
-  stations: [Station],
-  bands: [Band],
-  special_fares: Map<(Size, Size), SpecialFare>,
-  child_rounding: ChildRounding,
-  min_child_yen: Yen,
-) -> FareTable {
-  proved require is_in_order(stations) and covers(bands, stations)
+fn price_journeys(stations: [Station], rules: FareRules) -> FareTable {
+  proved require is_in_order(stations) and covers(rules.bands, stations)
   claim is_square(result, stations.size)
 
   List.filled_by(stations.size, from => List.filled_by(stations.size, to => {
-    if special_fares.get(station_pair(from, to)) is some(special) {
-      child = special.child else child_rounding.raised_child_fare(special.adult, min_child_yen)
+    if rules.special_fares.get(station_pair(from, to)) is some(special) {
+      child = special.child else rules.child_fare(special.adult)
       return Fare { adult: special.adult, child }
     }
 
     km = (stations[to].km - stations[from].km).abs()
-    adult = band_fare(bands, km) else panic("the bands cover the whole line")
-    Fare { adult, child: child_rounding.raised_child_fare(adult, min_child_yen) }
+    adult = band_fare(rules.bands, km) else panic("the bands cover the whole line")
+    Fare { adult, child: rules.child_fare(adult) }
   }))
-}
-
-// A special fare applies in both directions, so its key has the lower position first.
-pub fn station_pair(a: Size, b: Size) -> (Size, Size) {
-  if a <= b { (a, b) } else { (b, a) }
 }
 
 pub fn Line.distance(self, from: Size, to: Size) -> Km {
@@ -167,12 +132,11 @@ pub fn Line.ungrouped_fare(self, from: Size, to: Size) -> Fare {
 
   // Every journey has a fare.
   claim never panics
-  claim match @special_fares.get((min(from, to), max(from, to))) {
+  claim match @rules.special_fares.get((min(from, to), max(from, to))) {
     some(special) => result.adult == special.adult
-      and result.child
-        == (special.child else @child_rounding.raised_child_fare(special.adult, @min_child_yen))
-    none => band_fare(@bands, @distance(from, to)) == result.adult
-      and result.child == @child_rounding.raised_child_fare(result.adult, @min_child_yen)
+      and result.child == (special.child else @rules.child_fare(special.adult))
+    none => band_fare(@rules.bands, @distance(from, to)) == result.adult
+      and result.child == @rules.child_fare(result.adult)
   }
 
   claim result.child <= result.adult
@@ -239,16 +203,14 @@ pub proof fn group_has_one_fare(line: Line, one: Size, other: Size) {
 // Everything that sets a fare is the same, but for the minimum.
 pub spec fn Line.is_priced_like(self, other: Line) -> Bool {
   @stations == other.stations
-    and @bands == other.bands
-    and identical(@special_fares, other.special_fares)
-    and @child_rounding == other.child_rounding
+    and identical(@rules, FareRules { ..other.rules, min_child_yen: @rules.min_child_yen })
     and @joins == other.joins
 }
 
 // Adding a minimum, or raising one, lowers no child's fare and changes no adult's, whatever the
 // groups are.
 pub proof fn minimum_only_raises_child_fares(line: Line, raised: Line, from: Size, to: Size) {
-  require raised.is_priced_like(line), raised.min_child_yen >= line.min_child_yen
+  require raised.is_priced_like(line), raised.rules.min_child_yen >= line.rules.min_child_yen
   require from < line.stations.size, to < line.stations.size, from != to
   claim raised.fare(from, to).adult == line.fare(from, to).adult
   claim raised.fare(from, to).child >= line.fare(from, to).child

@@ -1,3 +1,4 @@
+import ./fare_rules { SpecialFare }
 import ./sample_lines { line_with, set_special_fare }
 
 test "a journey is priced by its distance, in either direction" {

@@ -7,6 +7,7 @@ import ./entries/fare_groups { GroupEntry, are_joins_of, read_groups }
 import ./entries/services { ServiceEntry, are_services_of, read_services }
 import ./entries/special_fares { SpecialEntry, are_special_fares_of, read_special_fares }
 import ./entries/stations { StationEntry, are_stations_of, read_stations }
+import ./fare_rules { FareRules }
 import ./fares { Band, ChildRounding, Yen }
 import ./line { Line, WindowCount }
 import ./mistake { mistake }
@@ -42,11 +43,11 @@ fn with_line_number(problem: json.Error, text: Str) -> Text {
 spec fn is_line_of(line: Line, file: LineFile) -> Bool {
   line.name == file.name
     and line.windows == file.windows
-    and line.bands == file.bands
-    and line.child_rounding == file.child_rounding
-    and line.min_child_yen == file.min_child_yen
+    and line.rules.bands == file.bands
+    and line.rules.child_rounding == file.child_rounding
+    and line.rules.min_child_yen == file.min_child_yen
     and are_stations_of(line.stations, file.stations)
-    and are_special_fares_of(line.special_fares, file.special_fares, line.stations)
+    and are_special_fares_of(line.rules.special_fares, file.special_fares, line.stations)
     and are_services_of(line.services, file.services, line.stations)
     and are_joins_of(line.joins, file.fare_groups, line.stations)
 }
@@ -61,13 +62,17 @@ fn line_from(file: LineFile) -> Line {
 
   index = read_stations(file.stations)
   check_bands(file.bands, index.stations)
-  Line(
-    name: file.name,
-    stations: index.stations,
+  rules = FareRules {
     bands: file.bands,
     special_fares: read_special_fares(file.special_fares, index),
     child_rounding: file.child_rounding,
     min_child_yen: file.min_child_yen,
+  }
+
+  Line(
+    name: file.name,
+    stations: index.stations,
+    rules: rules,
     windows: file.windows,
     services: read_services(file.services, index),
     joins: read_groups(file.fare_groups, index),

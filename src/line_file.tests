@@ -1,4 +1,5 @@
-import ./line { SpecialFare, Station }
+import ./fare_rules { SpecialFare }
+import ./line { Station }
 import ./mistake { Mistake }
 import ./report { groups_field }
 
@@ -30,7 +31,7 @@ fn mistake_without(list: Str) -> Text {
 test "a valid file becomes a line" {
   line = parse(valid)
   expect line.stations[1] == Station { name: "ガ", km: 2.5 }
-  expect line.special_fares == Map.of_pairs([((0, 2), SpecialFare { adult: 200, child: 50 })])
+  expect line.rules.special_fares == Map.of_pairs([((0, 2), SpecialFare { adult: 200, child: 50 })])
   expect line.services.map(service => service.stops) == [[2, 1, 0], [0, 2]]
   expect parse("\u{feff}{valid}") == line
   expect parse(valid.replace("2.5", `2.5, "romaji": "Ga"`)).stations[1].romaji == "Ga"
@@ -52,7 +53,7 @@ fn with_minimum(yen: Str) -> Text {
 }
 
 test "the minimum for children is an amount of yen, and 0 if it's left out" {
-  expect parse(with_minimum("135")).min_child_yen == 135
+  expect parse(with_minimum("135")).rules.min_child_yen == 135
   expect parse(with_minimum("0")) == parse(valid)
   expect outcome(with_minimum("-10")) == `line 1: "min_child_yen": can't be negative`
   expect outcome(with_minimum("99.5")) == `line 1: "min_child_yen": must be a whole number`

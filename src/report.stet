@@ -94,7 +94,7 @@ fn list_cuts(line: Line, cuts: [Cut]) -> Text {
 
 // A fare is the same in both directions, so there's never just one journey.
 fn minimum_notice(line: Line, count: i128) -> Text {
-  minimum = yen_text(line.min_child_yen)
+  minimum = yen_text(line.rules.min_child_yen)
   journeys = count.text().with_commas()
   "With a minimum of {minimum}, a child pays the adult's fare on {journeys} journeys.\n"
 }

@@ -1,9 +1,19 @@
 // Small lines for the other tests to use.
+import ./fare_rules { FareRules, SpecialFare, station_pair }
 import ./fares { Band, ChildRounding, Distance, Km, Yen }
-import ./line { Line, Service, SpecialFare, Station, WindowCount, station_pair }
+import ./line { Line, Service, Station, WindowCount }
 
-// The stations are called A, B, C and so on. One service stops at them all, and a child's fare is
-// rounded up to 10 yen.
+// A child's fare is rounded up to 10 yen.
+pub fn rules_with(bands: [(Km, Yen)], min_child_yen: Yen) -> FareRules {
+  FareRules {
+    bands: bands.map(((up_to_km, yen)) => Band { up_to_km, yen }),
+    special_fares: Map(),
+    child_rounding: ChildRounding { round: :up, to_yen: 10 },
+    min_child_yen,
+  }
+}
+
+// The stations are called A, B, C and so on, and one service stops at them all.
 pub fn line_with(
   km: [Km],
   bands: [(Km, Yen)],
@@ -14,10 +24,7 @@ pub fn line_with(
   Line(
     name: "Test Line",
     stations: List.filled_by(km.size, at => Station { name: "{Char(u8(65 + at))}", km: km[at] }),
-    bands: bands.map(((up_to_km, yen)) => Band { up_to_km, yen }),
-    special_fares: Map(),
-    child_rounding: ChildRounding { round: :up, to_yen: 10 },
-    min_child_yen: min_child_yen,
+    rules: rules_with(bands, min_child_yen),
     windows: windows,
     services: [Service { name: "Local", stops: List.filled_by(km.size, at => at) }]
       + other_services,
@@ -25,23 +32,22 @@ pub fn line_with(
   )
 }
 
+// The same line, priced again from these stations and rules.
+fn repriced(line: Line, take stations: List<Station>, take rules: FareRules) -> Line {
+  Line(line.name, stations, rules, line.windows, line.services, line.joins)
+}
+
 // The same line, with one station replaced.
 pub fn with_station(line: Line, at: Size, station: Station) -> Line {
   var stations = line.stations
   stations[at] = station
-  Line(
-    line.name, stations, line.bands, line.special_fares, line.child_rounding, line.min_child_yen,
-    line.windows, line.services, line.joins,
-  )
+  repriced(line, stations, line.rules)
 }
 
 pub fn set_special_fare(edit line: Line, from: Size, to: Size, fare: SpecialFare) {
-  var special_fares = line.special_fares
-  special_fares[station_pair(from, to)] = fare
-  line = Line(
-    line.name, line.stations, line.bands, special_fares, line.child_rounding, line.min_child_yen,
-    line.windows, line.services, line.joins,
-  )
+  var rules = line.rules
+  rules.special_fares[station_pair(from, to)] = fare
+  line = repriced(line, line.stations, rules)
 }
 
 // The positions of stations that are 1 km apart.

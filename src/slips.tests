@@ -1,4 +1,4 @@
-import ./line { SpecialFare }
+import ./fare_rules { SpecialFare }
 import ./sample_lines { line_with, set_special_fare }
 
 fn numbering(line: Line) -> Numbering { assign_slips(line, line.services[0]) }

@@ -1,5 +1,6 @@
 // The file's `fare_groups`, which become the line's joins.
-import ../line { Station, station_pair }
+import ../fare_rules { station_pair }
+import ../line { Station }
 import ../mistake { mistake }
 import ../names { Name }
 import ./stations { StationIndex, are_called }

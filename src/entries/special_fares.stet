@@ -1,6 +1,7 @@
 // The file's `special_fares`.
+import ../fare_rules { SpecialFare, station_pair }
 import ../fares { Yen }
-import ../line { SpecialFare, Station, station_pair }
+import ../line { Station }
 import ../mistake { mistake }
 import ../names { Name }
 import ./stations { StationIndex, are_called }
