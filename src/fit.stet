@@ -24,12 +24,13 @@ pub fn propose_groups(line: Line) -> Line {
     decreases proposal.joins.count(is_joined => not is_joined)
 
     proof one_group_fits(proposal)
-    place = cheapest_join(proposal) else panic("a line that's one group needs only one window")
+    place = cheapest_place(proposal, line.joins, :join)
+      else panic("a line that's one group needs only one window")
     proposal = proposal.with_join(place, true)
   }
 
   // Undoing one join can make another needless, or needed, so each round tries them all again.
-  while cheapest_undo(proposal, line.joins) is some(place) {
+  while cheapest_place(proposal, line.joins, :undo) is some(place) {
     // A join is only undone if the line still fits.
     invariant every_service_fits(proposal)
     invariant if every_service_fits(line) { identical(proposal, line) }
@@ -66,87 +67,71 @@ proof fn one_group_fits(line: Line) {
   }
 }
 
-data Choice { place: Size, total: i128 }
+// A step either joins the two groups that meet at a place, or undoes the join there.
+table Step | leaves_joined: Bool {
+  join     | true
+  undo     | false
+}
 
-fn total_with(line: Line, place: Size, is_joined: Bool) -> i128 {
+// Any two groups can be joined. A join can be undone if it isn't `fixed`, and every service fits
+// without it.
+spec fn is_allowed(line: Line, fixed: [Bool], step: Step, place: Int) -> Bool {
+  require 0 <= place < fixed.size, fixed.size == line.joins.size
+
+  match step {
+    :join => not line.joins[place]
+    :undo =>
+      line.joins[place] and not fixed[place] and every_service_fits(line.with_join(place, false))
+  }
+}
+
+fn total_after(line: Line, step: Step, place: Size) -> i128 {
   require place < line.joins.size
 
-  total_cut(find_cuts((copy line).with_join(place, is_joined)))
+  total_cut(find_cuts((copy line).with_join(place, step.leaves_joined)))
 }
 
 // `place` leaves a lower total than `other`, or the same and is no further from the first station.
-spec fn goes_first(line: Line, place: Int, other: Int, is_joined: Bool) -> Bool {
+spec fn is_as_good_a_place(line: Line, step: Step, place: Int, other: Int) -> Bool {
   require 0 <= place < line.joins.size, 0 <= other < line.joins.size
 
-  (total, other_total) = (total_with(line, place, is_joined), total_with(line, other, is_joined))
+  (total, other_total) = (total_after(line, step, place), total_after(line, step, other))
   total < other_total or (total == other_total and place <= other)
 }
 
-// Returns the first place if several tie, and none if the whole line is one group.
-fn cheapest_join(line: Line) -> Size? {
-  claim match result {
-    some(place) => place < line.joins.size
-      and not line.joins[place]
-      and every other, is_joined in line.joins { is_joined or goes_first(line, place, other, true) }
-    none => not line.joins.has(false)
-  }
+// It's the best place before `end` where the step is allowed, or none if there's no such place.
+// none.
+spec fn is_best_before(line: Line, fixed: [Bool], step: Step, best: Size?, end: Int) -> Bool {
+  require end <= fixed.size, fixed.size == line.joins.size
 
-  var best: Choice? = none
-  for place, is_joined in line.joins {
-    invariant match best {
-      some(chosen) => chosen.place < place
-        and not line.joins[chosen.place]
-        and chosen.total == total_with(line, chosen.place, true)
-        and every other in 0..place {
-          line.joins[other] or goes_first(line, chosen.place, other, true)
-        }
-      none => every other in 0..place { line.joins[other] }
+  match best {
+    some(place) => place < end and is_allowed(line, fixed, step, place) and every other in 0..end {
+      if is_allowed(line, fixed, step, other) { is_as_good_a_place(line, step, place, other) }
     }
-
-    if is_joined { continue }
-    total = total_with(line, place, true)
-    if best is some(chosen) and chosen.total <= total { continue }
-    best = Choice { place, total }
+    none => every other in 0..end { not is_allowed(line, fixed, step, other) }
   }
-
-  best?.place
 }
 
-spec fn can_undo(line: Line, fixed: [Bool], place: Int) -> Bool {
-  require 0 <= place < fixed.size, fixed.size == line.joins.size
+data Choice { place: Size, total: i128 }
 
-  line.joins[place] and not fixed[place] and every_service_fits(line.with_join(place, false))
-}
-
-// Chooses among the joins that aren't `fixed`, and that every service fits without. Returns the
-// first place if several tie, and none if there's no such join.
-fn cheapest_undo(line: Line, fixed: [Bool]) -> Size? {
+// Returns where the step leaves the lowest total cut, or none if it isn't allowed anywhere. `fixed`
+// is the file's own joins.
+fn cheapest_place(line: Line, fixed: [Bool], step: Step) -> Size? {
   proved require fixed.size == line.joins.size
-  claim match result {
-    some(place) => place < fixed.size
-      and can_undo(line, fixed, place)
-      and every other in 0..fixed.size {
-        if can_undo(line, fixed, other) { goes_first(line, place, other, false) }
-      }
-    none => every place in 0..fixed.size { not can_undo(line, fixed, place) }
-  }
+  claim is_best_before(line, fixed, step, result, fixed.size)
 
   var best: Choice? = none
   for place, is_joined in line.joins {
-    invariant match best {
-      some(chosen) => chosen.place < place
-        and can_undo(line, fixed, chosen.place)
-        and chosen.total == total_with(line, chosen.place, false)
-        and every other in 0..place {
-          if can_undo(line, fixed, other) { goes_first(line, chosen.place, other, false) }
-        }
-      none => every other in 0..place { not can_undo(line, fixed, other) }
-    }
+    invariant is_best_before(line, fixed, step, best?.place, place)
+    invariant if best is some(chosen) { chosen.total == total_after(line, step, chosen.place) }
 
-    if not is_joined or fixed[place] { continue }
-    total = total_with(line, place, false)
+    if is_joined == step.leaves_joined or (step is :undo and fixed[place]) { continue }
+    total = total_after(line, step, place)
     if best is some(chosen) and chosen.total <= total { continue }
-    if every_service_fits((copy line).with_join(place, false)) { best = Choice { place, total } }
+
+    // Numbering every service is slow, so it's left until the place would be the best so far.
+    if step is :undo and not every_service_fits((copy line).with_join(place, false)) { continue }
+    best = Choice { place, total }
   }
 
   best?.place
