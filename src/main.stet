@@ -4,7 +4,6 @@
 //
 // Only this module and ./output touch files. The others take values and return text.
 import cli
-import error
 import io
 import system
 import ./agreement  // It has no code, but is proved as part of the program.
@@ -41,9 +40,6 @@ table Trouble   | exit_code: u8 {
 
 data Failure { trouble: Trouble, message: Text }
 
-// Stet's library only says that such a folder is denied, so this can't be told from other causes.
-const shared_folder_advice = "One possible cause: a folder shared with another group can't be replaced. Build into a new folder"
-
 fn read_line(file: cli.File) -> Line {
   source = io.read(file.path()) catch e { fail Failure { trouble: :read_failed, message: "{e}" } }
   line_file.parse(source) catch e { fail Failure { trouble: :unusable_line, message: e.message } }
@@ -66,17 +62,8 @@ fn save(source: Path, folder: Path, line: Line, plan: Plan) {
     Document { name: "driver-cards.html", contents: cards_html(line, plan.boards) },
     Document { name: "report.txt", contents: report(line, plan) },
   ]
-  output.save(folder, documents, source) catch e {
-    message = match e {
-      output.ForeignFile(file) => "the folder would be replaced, but it also holds {file.name}"
-      output.CurrentFolder(_) =>
-        "the current folder can't be replaced. Run the command from outside it"
-      io.Error { reason: :denied, .. } | error.Error { cause: :denied, .. }
-        if output.is_folder(folder) => "can't write the folder: {e}. {shared_folder_advice}"
-      else => "can't write the folder: {e}"
-    }
-
-    fail Failure { trouble: :write_failed, message }
+  output.save(folder, documents, source) catch refusal {
+    fail Failure { trouble: :write_failed, message: refusal.message() }
   }
 }
 
