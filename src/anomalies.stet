@@ -8,15 +8,21 @@ pub data Journey { to: Size, km: Km, fare: Fare }
 // `longer` is the cheapest of the longer journeys, and the first along the line if several tie.
 pub data Anomaly { from: Size, passenger: Passenger, journey: Journey, longer: Journey }
 
+// Each journey that costs more than a longer one is listed once, and no other is.
+pub spec fn are_anomalies_on(anomalies: [Anomaly], line: Line) -> Bool {
+  (every found in anomalies { is_anomaly_on(found, line) })
+    and (every from in 0..line.stations.size { lists_all_anomalies_from(anomalies, line, from) })
+    and lists_no_anomaly_twice(anomalies)
+}
+
 pub fn find_anomalies(line: Line) -> List<Anomaly> {
-  claim every found in result { is_real(found, line) }
-  claim every from in 0..line.stations.size { misses_nothing(result, line, from) }
-  claim repeats_nothing(result)
+  claim are_anomalies_on(result, line)
 
   var found = List<Anomaly>()
   for from in 0..line.stations.size {
-    invariant every done in 0..from { misses_nothing(found, line, done) }
-    invariant repeats_nothing(found) and every anomaly in found { anomaly.from < from }
+    invariant every anomaly in found { is_anomaly_on(anomaly, line) }
+    invariant every done in 0..from { lists_all_anomalies_from(found, line, done) }
+    invariant lists_no_anomaly_twice(found) and every anomaly in found { anomaly.from < from }
 
     journeys = journeys_from(line, from)
     found.append(anomalies_among(journeys, from, :adult))
@@ -27,7 +33,7 @@ pub fn find_anomalies(line: Line) -> List<Anomaly> {
 }
 
 // Both journeys are real, and the longer one costs less. No longer journey costs less still.
-pub spec fn is_real(found: Anomaly, line: Line) -> Bool {
+spec fn is_anomaly_on(found: Anomaly, line: Line) -> Bool {
   is_journey(line, found.from, found.journey)
     and is_journey(line, found.from, found.longer)
     and undercuts(found.longer, found.journey, found.passenger)
@@ -40,7 +46,7 @@ pub spec fn is_real(found: Anomaly, line: Line) -> Bool {
 }
 
 // Each journey from this station that costs more than a longer one is among the anomalies.
-pub spec fn misses_nothing(anomalies: [Anomaly], line: Line, from: Int) -> Bool {
+spec fn lists_all_anomalies_from(anomalies: [Anomaly], line: Line, from: Int) -> Bool {
   require 0 <= from < line.stations.size
 
   every to in 0..line.stations.size {
@@ -60,7 +66,7 @@ pub spec fn misses_nothing(anomalies: [Anomaly], line: Line, from: Int) -> Bool 
   }
 }
 
-pub spec fn repeats_nothing(anomalies: [Anomaly]) -> Bool {
+spec fn lists_no_anomaly_twice(anomalies: [Anomaly]) -> Bool {
   every b, later in anomalies {
     every a in 0..b {
       anomalies[a].from != later.from
@@ -96,7 +102,8 @@ spec fn is_cheapest_longer(
   }
 }
 
-spec fn is_in_line_order(journeys: [Journey]) -> Bool {
+// Their destinations are in the line's order.
+spec fn are_journeys_in_order(journeys: [Journey]) -> Bool {
   every b in 0..journeys.size {
     every a in 0..b { journeys[a].to < journeys[b].to }
   }
@@ -110,7 +117,7 @@ fn anomalies_among(journeys: [Journey], from: Size, passenger: Passenger) -> Lis
       and is_cheapest_longer(found.longer, found.journey, journeys, passenger)
   }
 
-  claim if is_in_line_order(journeys) { repeats_nothing(result) }
+  claim if are_journeys_in_order(journeys) { lists_no_anomaly_twice(result) }
 
   claim every journey in journeys {
     if any longer in journeys { undercuts(longer, journey, passenger) } {
@@ -146,7 +153,8 @@ fn cheaper_and_longer(journeys: [Journey], journey: Journey, passenger: Passenge
 
 fn journeys_from(line: Line, from: Size) -> List<Journey> {
   require from < line.stations.size
-  claim is_in_line_order(result) and every journey in result { is_journey(line, from, journey) }
+  claim are_journeys_in_order(result)
+    and every journey in result { is_journey(line, from, journey) }
   claim every to in 0..line.stations.size {
     if to != from {
       result.has(Journey { to, km: line.distance(from, to), fare: line.fare(from, to) })

@@ -8,21 +8,23 @@ pub data Cut { earlier: Size, later: Size, ungrouped: Fare, grouped: Fare }
 // Each pair of stations whose fare has changed is listed with both its fares, once and in line
 // order.
 pub spec fn are_cuts_on(cuts: [Cut], line: Line) -> Bool {
-  (every cut in cuts { is_real(cut, line) })
-    and is_in_line_order(cuts)
+  (every cut in cuts { is_cut_on(cut, line) })
+    and are_cuts_in_order(cuts)
     and every earlier in 0..line.stations.size {
-      misses_nothing(cuts, line, earlier, line.stations.size)
+      lists_all_cuts_from(cuts, line, earlier, line.stations.size)
     }
 }
 
-spec fn is_real(cut: Cut, line: Line) -> Bool {
+// It has the old and new fares of two of the line's stations, and they differ.
+spec fn is_cut_on(cut: Cut, line: Line) -> Bool {
   cut.earlier < cut.later < line.stations.size
     and cut.ungrouped == line.ungrouped_fare(cut.earlier, cut.later)
     and cut.grouped == line.fare(cut.earlier, cut.later)
     and cut.grouped != cut.ungrouped
 }
 
-spec fn is_in_line_order(cuts: [Cut]) -> Bool {
+// By the earlier station and then the later, so no pair is listed twice.
+spec fn are_cuts_in_order(cuts: [Cut]) -> Bool {
   every b, cut in cuts {
     every a in 0..b {
       cuts[a].earlier < cut.earlier
@@ -32,7 +34,7 @@ spec fn is_in_line_order(cuts: [Cut]) -> Bool {
 }
 
 // Every cut between `earlier` and a later station before `end` is listed.
-spec fn misses_nothing(cuts: [Cut], line: Line, earlier: Int, end: Int) -> Bool {
+spec fn lists_all_cuts_from(cuts: [Cut], line: Line, earlier: Int, end: Int) -> Bool {
   require earlier >= 0, end <= line.stations.size
 
   every later in earlier + 1..end {
@@ -47,18 +49,21 @@ pub fn find_cuts(line: Line) -> List<Cut> {
 
   var cuts = List<Cut>()
   for earlier in 0..line.stations.size {
-    invariant is_in_line_order(cuts)
-      and every cut in cuts { is_real(cut, line) and cut.earlier < earlier }
+    invariant are_cuts_in_order(cuts)
+      and every cut in cuts { is_cut_on(cut, line) and cut.earlier < earlier }
 
     for later in earlier + 1..line.stations.size {
       // The cuts so far are real and in order, and all come before this pair.
-      invariant is_in_line_order(cuts) and every cut in cuts { is_real(cut, line) }
+      invariant are_cuts_in_order(cuts) and every cut in cuts { is_cut_on(cut, line) }
       invariant every cut in cuts {
         cut.earlier < earlier or (cut.earlier == earlier and cut.later < later)
       }
 
-      invariant every done in 0..earlier { misses_nothing(cuts, line, done, line.stations.size) }
-      invariant misses_nothing(cuts, line, earlier, later)
+      invariant every done in 0..earlier {
+        lists_all_cuts_from(cuts, line, done, line.stations.size)
+      }
+
+      invariant lists_all_cuts_from(cuts, line, earlier, later)
 
       ungrouped = line.ungrouped_fare(earlier, later)
       grouped = line.fare(earlier, later)

@@ -1,5 +1,5 @@
 // Everything that's worked out from a line before anything is written.
-import ./anomalies { Anomaly, find_anomalies, is_real, misses_nothing, repeats_nothing }
+import ./anomalies { Anomaly, are_anomalies_on, find_anomalies }
 import ./board { Board, is_right }
 import ./cuts { Cut, are_cuts_on, find_cuts }
 import ./full_fares { count_full_fares, full_fares_on }
@@ -24,9 +24,7 @@ pub spec fn is_plan_for(plan: Plan, line: Line) -> Bool {
     and (every misfit in plan.misfits { outnumber_windows(line, misfit.service, misfit.apart) })
     and are_cuts_on(plan.cuts, line)
     and plan.full_fare_count == full_fares_on(line)
-    and (every found in plan.anomalies { is_real(found, line) })
-    and (every from in 0..line.stations.size { misses_nothing(plan.anomalies, line, from) })
-    and repeats_nothing(plan.anomalies)
+    and are_anomalies_on(plan.anomalies, line)
 }
 
 pub fn make_plan(line: Line) -> Plan {

@@ -1,6 +1,6 @@
 // The report for the company: which slip each station issues, and what needs its attention.
 import json
-import ./anomalies { Anomaly, Journey, is_real }
+import ./anomalies { Anomaly, Journey, are_anomalies_on }
 import ./board { Board, is_right }
 import ./cuts { Cut, are_cuts_on, total_cut }
 import ./fares { Passenger, km_text, yen_text }
@@ -100,7 +100,7 @@ fn minimum_notice(line: Line, count: i128) -> Text {
 }
 
 fn list_anomalies(line: Line, anomalies: [Anomaly]) -> Text {
-  proved require every anomaly in anomalies { is_real(anomaly, line) }
+  proved require are_anomalies_on(anomalies, line)
 
   if anomalies.is_empty() { return "No journey costs more than a longer one.\n" }
   var text = "Journeys that cost more than a longer one\n"

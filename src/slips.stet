@@ -131,7 +131,7 @@ fn use_spare_windows(edit partners: List<Size?>, windows: Int) {
   claim partners.count(partner => partner is none) == min(windows, partners.size)
   claim every stop, partner in partners { partner is none or partner == (old partners)[stop] }
   claim every stop, was in old partners {
-    if was is some(earlier) and partners[stop] is none { goes_first(stop, earlier, partners) }
+    if was is some(earlier) and partners[stop] is none { is_widest_pair(stop, earlier, partners) }
   }
 
   while partners.count(partner => partner is none) < windows {
@@ -143,7 +143,7 @@ fn use_spare_windows(edit partners: List<Size?>, windows: Int) {
 }
 
 // No other stop in `partners` is further from its partner, or as far and earlier on the route.
-spec fn goes_first(stop: Int, earlier: Int, partners: [Size?]) -> Bool {
+spec fn is_widest_pair(stop: Int, earlier: Int, partners: [Size?]) -> Bool {
   every other, partner in partners {
     if partner is some(its_earlier) {
       other - its_earlier < stop - earlier
@@ -157,7 +157,7 @@ fn furthest_from_partner(partners: [Size?]) -> Size? {
   claim match result {
     some(stop) => stop < partners.size
       and partners[stop] is some(earlier)
-      and goes_first(stop, earlier, partners)
+      and is_widest_pair(stop, earlier, partners)
     none => every partner in partners { partner is none }
   }
 
@@ -166,7 +166,7 @@ fn furthest_from_partner(partners: [Size?]) -> Size? {
     invariant match furthest {
       some(best) => best < stop
         and partners[best] == best - widest_gap
-        and goes_first(best, best - widest_gap, partners[..stop])
+        and is_widest_pair(best, best - widest_gap, partners[..stop])
       none => every each in partners[..stop] { each is none }
     }
 
