@@ -1,6 +1,6 @@
 // The first rule, as a passenger meets it: the board, the poster and the driver's card agree.
-import ./board { Board, csv_cells, is_right }
-import ./cards { card }
+import ./board { Board, csv_cells, is_right, window_cell }
+import ./cards { card, promised_stops_per_sheet }
 import ./fares { Passenger }
 import ./line { Line }
 import ./posters { poster }
@@ -20,8 +20,8 @@ pub proof fn all_three_agree(
   spec from = board.service.stops[entry]
   spec to = board.service.stops[exit]
   spec slip = board.numbers[entry]
-  spec sheet = card(line, board)[entry / 10]
-  spec column = entry % 10
+  spec sheet = card(line, board)[entry / promised_stops_per_sheet]
+  spec column = entry % promised_stops_per_sheet
   spec row = sheet.rows[exit - (entry - column) - 1]
 
   // The driver finds the journey under that slip, and the poster gives the same number.
@@ -34,5 +34,6 @@ pub proof fn all_three_agree(
   claim poster(line, boards, from).destinations[to] is some(posted)
     and posted.station == to
     and row.fares[column] == posted.fare
-    and csv_cells(line, board, exit, passenger)[4 + slip] == "{posted.fare.paid_by(passenger)}"
+    and csv_cells(line, board, exit, passenger)[window_cell(slip)]
+      == "{posted.fare.paid_by(passenger)}"
 }

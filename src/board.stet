@@ -123,22 +123,32 @@ pub fn board_csv(line: Line, boards: [Board]) -> Text {
   out.take_text()
 }
 
-// One row of the sequence: five cells that say where and for whom it is, and then the windows.
+// A row starts with its service, step, station, slip and passenger. This is for the claims alone,
+// and is deliberately not taken from the code, so that they fail if a column is added or dropped.
+const cells_before_windows = 5
+
+// Where in a row the window with this number is. Windows count from 1, and cells from 0.
+pub spec fn window_cell(number: Int) -> Int { cells_before_windows + number - 1 }
+
+// One row of the sequence: the cells that say where and for whom it is, and then the windows.
 pub fn csv_cells(line: Line, board: Board, stop: Size, passenger: Passenger) -> List<Text> {
   proved require is_right(board, line) and stop < board.service.stops.size
   spec stops = board.service.stops
-  claim result.size == 5 + board.displays[stop].size
-  claim result[0] == board.service.name and result[2] == line.stations[stops[stop]].name
-  claim result[3] == if stop < board.numbers.size { "{board.numbers[stop]}" } else { "" }
-  claim result[4] == passenger.name
+  claim result.size == cells_before_windows + board.displays[stop].size
+  claim result[..cells_before_windows] is [service_name, _step, station_name, slip, passenger_name]
+    and service_name == board.service.name
+    and station_name == line.stations[stops[stop]].name
+    and slip == (if stop < board.numbers.size { "{board.numbers[stop]}" } else { "" })
+    and passenger_name == passenger.name
 
   // Each passenger on board finds their own fare under their slip's number, and the rest are dark.
   claim every entry in 0..stop {
-    result[4 + board.numbers[entry]] == "{line.fare(stops[entry], stops[stop]).paid_by(passenger)}"
+    result[window_cell(board.numbers[entry])]
+      == "{line.fare(stops[entry], stops[stop]).paid_by(passenger)}"
   }
 
-  claim every number in 1..=result.size - 5 {
-    board.numbers[..stop].has(number) or result[4 + number] == ""
+  claim every number in 1..=result.size - cells_before_windows {
+    board.numbers[..stop].has(number) or result[window_cell(number)] == ""
   }
 
   var cells: List<Text> = [

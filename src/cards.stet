@@ -9,6 +9,10 @@ import ./printing { document, station_label }
 // As many as fit across an A4 page. A longer service goes on to further sheets.
 const columns_per_sheet = 10
 
+// The same number as NOTES.md gives it, for the claims. It's deliberately independent of
+// `columns_per_sheet`, so that they fail if that's changed by mistake.
+pub const promised_stops_per_sheet = 10
+
 pub data Column { station: Size, slip: Int, is_shared: Bool }
 
 // There's a fare for each column, or none if the train hasn't left that column's stop yet.
@@ -29,13 +33,13 @@ pub fn cards_html(line: Line, boards: [Board]) -> Text {
   document("{line.name} 運転士用運賃表 Driver's cards", pages)
 }
 
-// The sheet has up to ten boarding stops, from `first` on, and a row for every stop after that one.
-// Each fare is the one between the two stations that head its column and its row.
+// The sheet has as many boarding stops as it can, from `first` on, and a row for every stop after
+// that one. Each fare is the one between the two stations that head its column and its row.
 spec fn is_sheet_from(sheet: Sheet, line: Line, board: Board, first: Int) -> Bool {
   require is_right(board, line), first >= 0
 
   stops = board.service.stops
-  sheet.columns.size == min(10, board.numbers.size - first)
+  sheet.columns.size == min(promised_stops_per_sheet, board.numbers.size - first)
     and sheet.rows.size == board.numbers.size - first
     and (every at, column in sheet.columns {
       column.station == stops[first + at] and column.slip == board.numbers[first + at]
@@ -55,8 +59,10 @@ spec fn is_sheet_from(sheet: Sheet, line: Line, board: Board, first: Int) -> Boo
 
 pub fn card(line: Line, board: Board) -> List<Sheet> {
   proved require is_right(board, line)
-  claim result.size == board.numbers.size.ceil_div(10)
-  claim every at, sheet in result { is_sheet_from(sheet, line, board, 10 * at) }
+  claim result.size == board.numbers.size.ceil_div(promised_stops_per_sheet)
+  claim every at, sheet in result {
+    is_sheet_from(sheet, line, board, promised_stops_per_sheet * at)
+  }
 
   sheet_count = board.numbers.size.ceil_div(columns_per_sheet)
   List.filled_by(sheet_count, at => sheet_from(line, board, at * columns_per_sheet))
