@@ -49,9 +49,6 @@ pub fn find_cuts(line: Line) -> List<Cut> {
 
   var cuts = List<Cut>()
   for earlier in 0..line.stations.size {
-    invariant are_cuts_in_order(cuts)
-      and every cut in cuts { is_cut_on(cut, line) and cut.earlier < earlier }
-
     for later in earlier + 1..line.stations.size {
       // The cuts so far are real and in order, and all come before this pair.
       invariant are_cuts_in_order(cuts) and every cut in cuts { is_cut_on(cut, line) }

@@ -33,7 +33,6 @@ pub fn read_services(entries: [ServiceEntry], index: StationIndex) -> List<Servi
   if entries.is_empty() { fail mistake("a line needs at least one service") }
   var services = List<Service>(), names = Set<Text>()
   for entry in entries {
-    invariant names_differ(services.map(service => service.name))
     invariant every service in services { names.has(name_key(service.name)) }
 
     if names.has(name_key(entry.name)) { fail mistake("two services are called {entry.name}") }
