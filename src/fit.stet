@@ -100,7 +100,6 @@ spec fn is_as_good_a_place(line: Line, step: Step, place: Int, other: Int) -> Bo
 }
 
 // It's the best place before `end` where the step is allowed, or none if there's no such place.
-// none.
 spec fn is_best_before(line: Line, fixed: [Bool], step: Step, best: Size?, end: Int) -> Bool {
   require end <= fixed.size, fixed.size == line.joins.size
 
