@@ -22,7 +22,7 @@ pub spec fn are_joins_of(joins: [Bool], entries: [GroupEntry], stations: [Statio
 }
 
 pub fn read_groups(entries: [GroupEntry], index: StationIndex) -> List<Bool> {
-  claim if succeeds { are_joins_of(result, entries, index.stations) }
+  claim if succeeds and index.matches_names() { are_joins_of(result, entries, index.stations) }
 
   var joins = List.filled(index.stations.size - 1, false)
   for entry in entries {

@@ -24,7 +24,7 @@ pub spec fn are_services_of(
 }
 
 pub fn read_services(entries: [ServiceEntry], index: StationIndex) -> List<Service> {
-  claim if succeeds {
+  claim if succeeds and index.matches_names() {
     result.size >= 1 and are_services_of(result, entries, index.stations)
   }
 
@@ -33,7 +33,9 @@ pub fn read_services(entries: [ServiceEntry], index: StationIndex) -> List<Servi
   if entries.is_empty() { fail mistake("a line needs at least one service") }
   var services = List<Service>(), names = Set<Text>()
   for entry in entries {
+    // Each name so far is in `names`, so one that isn't there differs from them all.
     invariant every service in services { names.has(name_key(service.name)) }
+    invariant names_differ(services.map(service => service.name))
 
     if names.has(name_key(entry.name)) { fail mistake("two services are called {entry.name}") }
     names.add(name_key(entry.name))
@@ -44,7 +46,7 @@ pub fn read_services(entries: [ServiceEntry], index: StationIndex) -> List<Servi
 }
 
 fn read_service(entry: ServiceEntry, index: StationIndex) -> Service {
-  claim if succeeds { is_service_of(result, entry, index.stations) }
+  claim if succeeds and index.matches_names() { is_service_of(result, entry, index.stations) }
 
   label = "service {entry.name}"
   if entry.stops.size < 2 { fail mistake("{label}: it needs at least two stops") }

@@ -29,11 +29,15 @@ pub fn read_special_fares(
   entries: [SpecialEntry],
   index: StationIndex,
 ) -> Map<(Size, Size), SpecialFare> {
-  claim if succeeds { are_special_fares_of(result, entries, index.stations) }
+  claim if succeeds and index.matches_names() {
+    are_special_fares_of(result, entries, index.stations)
+  }
 
   var special_fares = Map<(Size, Size), SpecialFare>()
   for at, entry in entries {
-    invariant are_special_fares_of(special_fares, entries[..at], index.stations)
+    invariant if index.matches_names() {
+      are_special_fares_of(special_fares, entries[..at], index.stations)
+    }
 
     (one, other) = entry.between
     label = "special fare between {one} and {other}"
