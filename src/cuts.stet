@@ -56,10 +56,12 @@ pub fn find_cuts(line: Line) -> List<Cut> {
         cut.earlier < earlier or (cut.earlier == earlier and cut.later < later)
       }
 
+      // None has been missed from the stations before this one.
       invariant every done in 0..earlier {
         lists_all_cuts_from(cuts, line, done, line.stations.size)
       }
 
+      // Nor has any been missed from this station so far.
       invariant lists_all_cuts_from(cuts, line, earlier, later)
 
       ungrouped = line.ungrouped_fare(earlier, later)
